@@ -1,0 +1,64 @@
+// A draft standard: its features, the groups that they're in, and what each one needs.
+import json { Json }
+
+// At worst, the search for a failing pair doubles with each feature in a group.
+pub const max_group_size = 12
+
+pub type GroupId = Text
+pub type FeatureId = Text
+
+// Two products can talk only if they share a feature in every essential group.
+pub data Group is Json { name: Text, is_essential: Bool = true }
+
+pub data Feature is Json {
+  name: Text,
+  group: GroupId,
+  note: Text = "",
+  needs: List<FeatureId> = [],
+}
+
+pub type Draft {
+  pub readonly groups: Map<GroupId, Group>,
+  pub readonly features: Map<FeatureId, Feature>,
+}
+  claim every _, feature in @features { @groups.has(feature.group) },
+    "has a feature in a group that isn't listed"
+  claim every _, feature in @features {
+    every need in feature.needs { @features.has(need) }
+  },
+    "has a feature that needs one that isn't listed"
+  claim every group, _ in @groups {
+    @features.values().count(feature => feature.group == group) <= max_group_size
+  },
+    "has a group of more than 12 features"
+
+pub Draft is Json
+
+pub type Refusal = unknown_group | unknown_need | group_is_full
+
+pub fn Draft.new() -> Draft { Draft { groups: Map(), features: Map() } }
+
+// Returns a group's features, in the order that they were added.
+pub fn Draft.members(self, group: Str) -> List<FeatureId> {
+  @features.keys().filter(id => @is_in(id, group))
+}
+
+pub fn Draft.is_in(self, id: Str, group: Str) -> Bool {
+  @features.get(id) is some(feature) and feature.group == group
+}
+
+pub fn Draft.names(self, ids: [FeatureId]) -> List<Text> { ids.map(id => @features[id].name) }
+
+// Adds a group, or replaces the one that has this id.
+pub fn Draft.put_group(edit self, id: Str, group: Group) { @groups[id] = group }
+
+// Adds a feature, or replaces the one that has this id.
+pub fn Draft.put_feature(edit self, id: Str, feature: Feature) {
+  claim if fails { identical(self, old self) } else { @features.get(id) == feature }
+
+  if not @groups.has(feature.group) { fail Refusal.unknown_group }
+  if not feature.needs.all(need => @features.has(need)) { fail Refusal.unknown_need }
+  size = @features.values().count(other => other.group == feature.group)
+  if size >= max_group_size and not @is_in(id, feature.group) { fail Refusal.group_is_full }
+  @features[id] = feature
+}

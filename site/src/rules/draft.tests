@@ -1,0 +1,28 @@
+import ./fixtures { add, small_draft }
+
+expect small_draft().members("encoding") == ["json", "cbor"]
+
+test "a feature can't name a group or a need that isn't there" {
+  var draft = small_draft()
+  expect draft.put_feature("x", Feature { name: "X", group: "color" }) fails Refusal.unknown_group
+  needy = Feature { name: "X", group: "extras", needs: ["tls"] }
+  expect draft.put_feature("x", needy) fails Refusal.unknown_need
+  expect draft == small_draft()
+}
+
+test "a full group takes no more features, though its own can still be changed" {
+  var draft = small_draft()
+  for number in 2..=12 { add(edit draft, "extras", "extra {number}") }
+  feature = Feature { name: "X", group: "extras" }
+  expect draft.put_feature("x", feature) fails Refusal.group_is_full
+  expect draft.put_feature("json", feature) fails Refusal.group_is_full
+  draft.put_feature("alarms", feature)
+  expect draft.members("extras").size == 12
+}
+
+test "a draft reads back from JSON, unless it names something that it doesn't list" {
+  text = json.encode(small_draft())
+  expect json.try_decode<Draft>(text) == small_draft()
+  expect json.try_decode<Draft>(text.replace(`["cbor"]`, `["xml"]`)) is none
+  expect json.try_decode<Draft>(text.replace(`"group":"extras"`, `"group":"more"`)) is none
+}

@@ -1,0 +1,22 @@
+// Drafts for the tests of the rules.
+import ./draft { Draft, Feature, Group }
+
+pub fn add(edit draft: Draft, group: Str, id: Str, needs: List<Text> = []) {
+  draft.put_feature(id, Feature { name: id.upper_ascii(), group, needs }) catch _ {
+    panic("the fixture isn't a valid draft")
+  }
+}
+
+// Alarms need CoAP, which needs CBOR, so one chain runs through all three groups.
+pub fn small_draft() -> Draft {
+  var draft = Draft()
+  draft.put_group("encoding", Group { name: "Encoding" })
+  draft.put_group("transport", Group { name: "Transport" })
+  draft.put_group("extras", Group { name: "Extras", is_essential: false })
+  add(edit draft, "encoding", "json")
+  add(edit draft, "transport", "http")
+  add(edit draft, "encoding", "cbor")
+  add(edit draft, "transport", "coap", needs: ["cbor"])
+  add(edit draft, "extras", "alarms", needs: ["coap"])
+  draft
+}
