@@ -1,5 +1,7 @@
-// Drafts for the tests of the rules.
+// Drafts and profiles for the tests of the rules.
 import ./draft { Draft, Feature, Group }
+import ./profile { Decision, Profile, Role, Status }
+import ./standard { Standard }
 
 pub fn add(edit draft: Draft, group: Str, id: Str, needs: List<Text> = []) {
   draft.put_feature(id, Feature { name: id.upper_ascii(), group, needs }) catch _ {
@@ -19,4 +21,11 @@ pub fn small_draft() -> Draft {
   add(edit draft, "transport", "coap", needs: ["cbor"])
   add(edit draft, "extras", "alarms", needs: ["coap"])
   draft
+}
+
+// Makes the decisions in order, on the small draft.
+pub fn small_profile(decisions: [(Role, Status, Str)]) -> Profile {
+  var profile = Profile(Standard(small_draft()))
+  for (role, status, feature) in decisions { profile.decide(Decision { role, feature, status }) }
+  profile
 }
