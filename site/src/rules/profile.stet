@@ -22,6 +22,7 @@ pub Status is Json
 pub data Decision is Json { role: Role, feature: FeatureId, status: Status }
 
 pub type Profile { pub readonly standard: Standard, pub readonly decisions: List<Decision> }
+  claim every decision in @decisions { @standard.draft.features.has(decision.feature) }
   claim every a in @decisions {
     every b in @decisions { not rules_out(@standard, a, b) }
   }
@@ -81,6 +82,7 @@ pub fn Profile.overturned_by(self, decision: Decision) -> List<Decision> {
 
 // The newest decision wins, and any that it can't live with are withdrawn.
 pub fn Profile.decide(edit self, decision: Decision) {
+  require @standard.draft.features.has(decision.feature)
   claim @status(decision.role, decision.feature) == decision.status
   claim identical(@standard, old @standard)
   claim every other in old @decisions { @decisions.has(other) or clash(@standard, other, decision) }
