@@ -38,6 +38,10 @@ pub type Refusal = unknown_group | unknown_need | group_is_full
 
 pub fn Draft.new() -> Draft { Draft { groups: Map(), features: Map() } }
 
+pub fn Draft.essential_groups(self) -> List<GroupId> {
+  @groups.keys().filter(id => @groups.get(id) is some(group) and group.is_essential)
+}
+
 // Returns a group's features, in the order that they were added.
 pub fn Draft.members(self, group: Str) -> List<FeatureId> {
   @features.keys().filter(id => @is_in(id, group))

@@ -1,0 +1,130 @@
+// The search for two conforming products that have nothing in common in some group.
+//
+// It starts from the two products that have all that they're allowed. While they still share a
+// feature of the group, one of them has to give it up, so it tries both ways.
+import ./draft { Draft, FeatureId, GroupId }
+import ./product { Product, conforms, fullest, is_conforming, without }
+import ./profile { Profile, Role }
+import ./standard { is_self_contained }
+
+pub data Pair { sender: Product, receiver: Product }
+
+pub fn Pair.shares(self, id: FeatureId) -> Bool { @sender.has(id) and @receiver.has(id) }
+
+pub fn Pair.meets_in(self, draft: Draft, group: GroupId) -> Bool {
+  @sender.any(id => draft.is_in(id, group) and @receiver.has(id))
+}
+
+pub spec fn both_conform(profile: Profile, pair: Pair) -> Bool {
+  conforms(profile, :sender, pair.sender) and conforms(profile, :receiver, pair.receiver)
+}
+
+pub spec fn fails_in(profile: Profile, group: GroupId, pair: Pair) -> Bool {
+  both_conform(profile, pair) and not pair.meets_in(profile.standard.draft, group)
+}
+
+spec fn is_within(part: Product, whole: Product) -> Bool {
+  every id in part { whole.has(id) }
+}
+
+// Returns none if no product at all can conform.
+pub fn fullest_conforming(profile: Profile, role: Role) -> Product? {
+  claim if result is some(found) { conforms(profile, role, found) }
+  claim every other: Product {
+    if conforms(profile, role, other) { result is some(found) and is_within(other, found) }
+  }
+
+  product = fullest(profile, role)
+  prove is_self_contained(profile.standard.draft, product) by {
+    profile.standard.reliance_is_complete()
+  }
+
+  if is_conforming(profile, role, product) { product } else { none }
+}
+
+// Returns the largest part of a product that conforms without a feature, if any part does.
+fn give_up(profile: Profile, role: Role, product: Product, id: FeatureId) -> Product? {
+  proved require conforms(profile, role, product)
+  claim if result is some(rest) {
+    conforms(profile, role, rest) and is_within(rest, product) and not rest.has(id)
+  }
+
+  claim every other: Product {
+    if conforms(profile, role, other) and is_within(other, product) and not other.has(id) {
+      result is some(rest) and is_within(other, rest)
+    }
+  }
+
+  rest = without(profile.standard, product, id)
+  prove is_self_contained(profile.standard.draft, rest) by {
+    profile.standard.reliance_is_complete()
+  }
+
+  prove every other: Product {
+    if conforms(profile, role, other) and is_within(other, product) and not other.has(id) {
+      is_within(other, rest)
+    }
+  } by {
+    profile.standard.reliance_is_real(other)
+  }
+
+  if is_conforming(profile, role, rest) { rest } else { none }
+}
+
+// Looks for a failing pair among the parts of these two products.
+pub fn pull_apart(profile: Profile, group: GroupId, pair: Pair) -> Pair? {
+  proved require both_conform(profile, pair)
+  claim if result is some(found) { fails_in(profile, group, found) }
+  claim every other: Pair {
+    if is_within(other.sender, pair.sender) and is_within(other.receiver, pair.receiver) {
+      result is not none or not fails_in(profile, group, other)
+    }
+  }
+
+  shared = next_to_part(profile, group, pair) else return pair
+  if give_up(profile, :sender, pair.sender, shared) is some(sender) {
+    if pull_apart(profile, group, Pair { sender, receiver: copy pair.receiver }) is some(found) {
+      return found
+    }
+  }
+
+  receiver = try give_up(profile, :receiver, pair.receiver, shared)
+  pull_apart(profile, group, Pair { sender: copy pair.sender, receiver })
+}
+
+// A required feature can't be given up, so trying it first cuts a hopeless search short.
+fn next_to_part(profile: Profile, group: GroupId, pair: Pair) -> FeatureId? {
+  claim (result is none) == not pair.meets_in(profile.standard.draft, group)
+  claim if result is some(id) { profile.standard.draft.is_in(id, group) and pair.shares(id) }
+
+  shared = profile.standard.draft.members(group).filter(id => pair.shares(id))
+  shared.max_by(id => Role.all.count(role => profile.requires(role, id)))
+}
+
+// Strips both products of all that they can do without, short of parting them in another group.
+// That leaves a pair that's small enough to draw, with as few faults as the search gave it.
+pub fn trimmed(profile: Profile, pair: Pair) -> Pair {
+  proved require both_conform(profile, pair)
+  claim both_conform(profile, result)
+  claim is_within(result.sender, pair.sender) and is_within(result.receiver, pair.receiver)
+
+  draft = profile.standard.draft
+  joined = draft.essential_groups().filter(group => pair.meets_in(draft, group))
+  var lean = pair
+  for id in draft.features.keys().reversed() {
+    invariant both_conform(profile, lean)
+    invariant is_within(lean.sender, pair.sender) and is_within(lean.receiver, pair.receiver)
+
+    if give_up(profile, :sender, lean.sender, id) is some(sender) {
+      leaner = Pair { ..lean, sender }
+      if joined.all(group => leaner.meets_in(draft, group)) { lean = leaner }
+    }
+
+    if give_up(profile, :receiver, lean.receiver, id) is some(receiver) {
+      leaner = Pair { ..lean, receiver }
+      if joined.all(group => leaner.meets_in(draft, group)) { lean = leaner }
+    }
+  }
+
+  lean
+}
