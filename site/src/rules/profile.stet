@@ -1,7 +1,7 @@
 // A profile keeps only what its editor decided. Every status is worked out from those decisions, so
 // withdrawing one also releases whatever it had dragged along.
 import json { Json }
-import ./draft { FeatureId }
+import ./draft { Draft, FeatureId }
 import ./standard { Standard }
 
 pub table Role | title: Str | plural: Str {
@@ -92,6 +92,28 @@ pub fn Profile.decide(edit self, decision: Decision) {
   var kept = @decisions.filter(other => not clash(@standard, other, decision))
   if decision.status != :optional and not kept.has(decision) { kept.push(decision) }
   @decisions = kept
+}
+
+pub data SavedProfile is Json { draft: Draft, decisions: List<Decision> }
+
+// A file may have been written by hand, so its decisions are made again as it's read.
+pub Profile is StandIn {
+  fn stand_in(self) -> SavedProfile {
+    SavedProfile { draft: @standard.draft, decisions: @decisions }
+  }
+
+  rejection = "has decisions that contradict each other, or that name a feature that isn't listed"
+
+  fn from_stand_in(take saved: SavedProfile) -> Profile? {
+    var profile = Profile(Standard(saved.draft))
+    for decision in saved.decisions {
+      if not saved.draft.features.has(decision.feature) { return none }
+      if saved.decisions.any(other => clash(profile.standard, other, decision)) { return none }
+      profile.decide(decision)
+    }
+
+    profile
+  }
 }
 
 pub proof fn needs_follow_their_feature(

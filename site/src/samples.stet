@@ -1,0 +1,72 @@
+// Documents to start from. Their standards are made up.
+import ./rules/document { Document }
+import ./rules/draft { Draft, Feature, Group }
+import ./rules/profile { Decision, Profile, Role, Status }
+import ./rules/standard { Standard }
+
+// A feature's id, name, note and needs. It can need only the features that come before it.
+type Entry = (Str, Str, Str, List<Text>)
+
+pub fn cold_chain() -> Document {
+  var draft = Draft()
+  for name in ["Encoding", "Transport", "Security", "Identity", "Timestamps"] {
+    draft.put_group(name.lower_ascii(), Group { name })
+  }
+
+  draft.put_group("extras", Group { name: "Extras", is_essential: false })
+  fill(edit draft, "encoding", [
+    ("json", "JSON", "Readable, and every back office has it.", []),
+    ("cbor", "CBOR", "Compact enough for a coin-cell logger.", []),
+    ("xml", "XML", "Carried over from the first draft.", []),
+    ("exi", "EXI", "XML in binary.", ["xml"]),
+  ])
+  fill(edit draft, "security", [
+    ("tls", "TLS 1.3", "Protects a connection.", []),
+    ("dtls", "DTLS 1.3", "Protects datagrams.", []),
+  ])
+  fill(edit draft, "transport", [
+    ("https", "HTTPS", "One request for each report.", ["tls"]),
+    ("mqtt", "MQTT", "A lasting session with a broker.", ["tls"]),
+    ("coap", "CoAP", "For low-power radio.", ["dtls", "cbor"]),
+    ("websocket", "WebSocket", "A stream that passes firewalls.", ["https"]),
+  ])
+  fill(edit draft, "identity", [
+    ("certificates", "Certificates", "Issued at the factory.", []),
+    ("keys", "Shared keys", "Loaded when a device is installed.", []),
+    ("tokens", "Bearer tokens", "Renewed for each shipment.", ["json", "tls"]),
+  ])
+  fill(edit draft, "timestamps", [
+    ("calendar", "Calendar time", "A date and time, with its zone.", []),
+    ("unix", "Unix time", "Seconds since 1970.", []),
+    ("uptime", "Uptime", "For devices that have no clock.", []),
+  ])
+  fill(edit draft, "extras", [
+    ("batches", "Batches", "Many readings in one message.", []),
+    ("backlog", "Offline backlog", "Catches up after a week at sea.", ["batches", "unix"]),
+    ("signatures", "Signed readings", "Evidence for an insurer.", ["cbor", "certificates"]),
+    ("alarms", "Live alarms", "Sent as soon as a load gets warm.", ["mqtt"]),
+  ])
+
+  profile = decided(draft, [
+    (:sender, :forbidden, "xml"),
+    (:receiver, :forbidden, "xml"),
+    (:sender, :required, "backlog"),
+    (:receiver, :required, "backlog"),
+    (:receiver, :required, "alarms"),
+  ])
+  Document { title: "Cold Chain Profile", draft_title: "Sensor Report Exchange, draft 14", profile }
+}
+
+fn fill(edit draft: Draft, group: Str, entries: [Entry]) {
+  for (id, name, note, needs) in entries {
+    draft.put_feature(id, Feature { name, group, note, needs }) catch _ {
+      panic("a sample isn't a valid draft")
+    }
+  }
+}
+
+fn decided(draft: Draft, decisions: [(Role, Status, Str)]) -> Profile {
+  var profile = Profile(Standard(draft))
+  for (role, status, feature) in decisions { profile.decide(Decision { role, feature, status }) }
+  profile
+}
