@@ -44,3 +44,5 @@ h2 { margin: 0; font-family: var(--font-heading); font-size: 1.25rem; }
 }
 
 .role::before { content: ""; width: 0.6rem; height: 0.6rem; border-radius: 3px; background: var(--plug); }
+
+.shape { display: inline; width: 0.7rem; margin-right: 0.45rem; fill: var(--muted-foreground); }

@@ -1,4 +1,4 @@
-import ./views/group_card { GroupCard }
+import ./views/editor { Editor }
 import ./workspace
 
 view Page() {
@@ -10,8 +10,6 @@ view Page() {
         <p class="source">"A profile of {workspace.document.draft_title}"</p>
       </hgroup>
     </header>
-    <main class="stack">
-      for id, group in workspace.draft.groups key id { <GroupCard id={id} group={group}/> }
-    </main>
+    <main><Editor/></main>
   </div>
 }

@@ -15,8 +15,8 @@ pub fn cold_chain() -> Document {
 
   draft.put_group("extras", Group { name: "Extras", is_essential: false })
   fill(edit draft, "encoding", [
-    ("json", "JSON", "Readable, and every back office has it.", []),
-    ("cbor", "CBOR", "Compact enough for a coin-cell logger.", []),
+    ("json", "JSON", "Every back office reads it.", []),
+    ("cbor", "CBOR", "Compact, for coin-cell loggers.", []),
     ("xml", "XML", "Carried over from the first draft.", []),
     ("exi", "EXI", "XML in binary.", ["xml"]),
   ])
@@ -32,7 +32,7 @@ pub fn cold_chain() -> Document {
   ])
   fill(edit draft, "identity", [
     ("certificates", "Certificates", "Issued at the factory.", []),
-    ("keys", "Shared keys", "Loaded when a device is installed.", []),
+    ("keys", "Shared keys", "Loaded by the installer.", []),
     ("tokens", "Bearer tokens", "Renewed for each shipment.", ["json", "tls"]),
   ])
   fill(edit draft, "timestamps", [
@@ -44,7 +44,7 @@ pub fn cold_chain() -> Document {
     ("batches", "Batches", "Many readings in one message.", []),
     ("backlog", "Offline backlog", "Catches up after a week at sea.", ["batches", "unix"]),
     ("signatures", "Signed readings", "Evidence for an insurer.", ["cbor", "certificates"]),
-    ("alarms", "Live alarms", "Sent as soon as a load gets warm.", ["mqtt"]),
+    ("alarms", "Live alarms", "Sent when a load gets warm.", ["mqtt"]),
   ])
 
   profile = decided(draft, [

@@ -2,6 +2,7 @@
 import storage
 import ./rules/document { Document }
 import ./rules/profile { Decision }
+import ./rules/verdict { judge }
 import ./samples
 
 live saved = storage.slot("document", samples.cold_chain())
@@ -9,6 +10,7 @@ live saved = storage.slot("document", samples.cold_chain())
 pub live document = @saved.value
 pub live profile = @document.profile
 pub live draft = @profile.standard.draft
+pub live verdict = judge(@profile)
 
 pub fn commit(next: Document) { @saved.set(next) }
 

@@ -12,6 +12,7 @@ header,
 header { padding-block: 0.8rem; }
 header > .role { justify-self: center; }
 .heading { display: flex; flex-wrap: wrap; align-items: center; gap: 0.2rem 0.6rem; }
+.heading button { width: auto; }
 .feature { align-items: start; border-top: 1px solid var(--border); }
 
 h3 { display: inline; margin-right: 0.45rem; font: 600 0.925rem var(--font-sans); }

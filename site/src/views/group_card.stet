@@ -3,11 +3,13 @@ import ../rules/draft { Feature, FeatureId, Group, GroupId }
 import ../rules/profile { Decision, Role, Status }
 import ../rules/wording { listing, reason }
 import ../workspace
+import ./bench
+import ./shapes { ShapeIcon }
 
 pub view GroupCard(id: GroupId, group: Group) {
   <section class="group sheet" aria-label={group.name}>
     <header>
-      <div class="heading"><h2>{group.name}</h2></div>
+      <div class="heading"><h2>{group.name}</h2><GroupBadge id={id} group={group}/></div>
       for role in Role.all { <span class="role role-{role.name}">{role.plural}</span> }
     </header>
     for feature_id, feature in workspace.draft.features key feature_id {
@@ -16,10 +18,22 @@ pub view GroupCard(id: GroupId, group: Group) {
   </section>
 }
 
+view GroupBadge(id: GroupId, group: Group) {
+  if not group.is_essential {
+    <span class="badge">"Not essential"</span>
+  } else if workspace.verdict.has_gap_in(id) {
+    <button class="plain" aria-label="Has a gap: show {group.name}" on.click={bench.show_gap(id)}>
+      <span class="badge danger">"Has a gap"</span>
+    </button>
+  } else if workspace.verdict is not :unbuildable(_) {
+    <span class="badge success">"Always fits"</span>
+  }
+}
+
 view FeatureRow(id: FeatureId, feature: Feature) {
   <div class="feature">
     <div class="about">
-      <h3>{feature.name}</h3>
+      <h3><ShapeIcon draft={workspace.draft} id={id}/>{feature.name}</h3>
       if not feature.needs.is_empty() {
         <span class="needs">"needs {listing(workspace.draft.names(feature.needs))}"</span>
       }

@@ -1,0 +1,27 @@
+.bench {
+  --bench: #161d2b;
+  --border: #ffffff24;
+  padding-block: 1.1rem;
+  border-radius: 0.8rem;
+  outline: none;
+  background: radial-gradient(#ffffff12 1px, transparent 1px) 0 0 / 18px 18px, var(--bench);
+  color: #e6ebf3;
+  overflow-wrap: anywhere;
+}
+
+h2 { display: flex; align-items: center; gap: 0.6rem; margin: 0 1.25rem 0.4rem; color: white; font-size: 1.35rem; }
+h2 :global(svg) { flex: none; color: #ff9c92; }
+.good :global(svg) { color: #9af0bd; }
+
+.gaps { display: flex; flex-wrap: wrap; align-items: center; gap: 0.35rem; margin: 0.6rem 1.25rem; font-size: 0.8rem; }
+.gaps span { color: #aab5c7; }
+.gaps button { width: auto; padding: 0.2rem 0.65rem; border: 1px solid #ff9c9270; border-radius: 1rem; color: #ffc4be; }
+.gaps button:hover { background: #ff9c9226; }
+.gaps button[aria-pressed="true"] { border-color: #ff9c92; background: #b3261e; color: white; }
+
+.finding { margin: 0.6rem 1.25rem 0; }
+.finding b { color: var(--plug); }
+
+@media (width >= 62rem) {
+  .bench { position: sticky; top: 1rem; max-height: calc(100dvh - 2rem); overflow-y: auto; }
+}

@@ -1,0 +1,104 @@
+// The panel beside the editor, which gives the verdict and shows a pair that bears it out.
+import icons { Icon }
+import ../rules/draft { GroupId }
+import ../rules/product { Product, bare_group, fullest }
+import ../rules/profile { Role }
+import ../rules/search { Pair }
+import ../rules/verdict { Gap }
+import ../rules/wording { listing }
+import ../workspace
+import ./plugs { Plugs }
+
+var chosen_group: GroupId? = none
+
+live gaps: List<Gap> = if workspace.verdict is :leaky(found) { found } else { [] }
+live gap: Gap? = @gaps.get(@gaps.find_where(it => it.group == @chosen_group) else 0)
+live pair: Pair? = if workspace.verdict is :sound(example) { example } else { @gap?.pair }
+
+pub fn show_gap(group: GroupId) {
+  @chosen_group = group
+  Window.scroll_into_view("bench")
+}
+
+// The plugs are drawn in one place for every verdict, so that they slide when it changes.
+pub view Bench() {
+  <aside id="bench" class="bench dark" aria-label="Can they talk?" tabindex="-1">
+    <Headline/>
+    if @gap is some(gap) { <GapPicker current={gap.group}/> }
+    if @pair is some(pair) {
+      <Plugs draft={workspace.draft} pair={pair} description={describe(pair)}/>
+    }
+    match workspace.verdict {
+      :leaky(_) => if @gap is some(gap) { <GapFinding gap={gap}/> }
+      :sound(_) => <SoundFinding/>
+      :unbuildable(role) => <UnbuildableFinding role={role}/>
+    }
+  </aside>
+}
+
+view Headline() {
+  <h2 class.good={workspace.verdict is :sound(_)}>
+    match workspace.verdict {
+      :leaky(_) => {
+        <Icon name={icons.unplug}/> "These two conform, and can’t talk"
+      }
+      :sound(_) => {
+        <Icon name={icons.plug_zap}/> "Any two conforming products can talk"
+      }
+      :unbuildable(role) => { <Icon name={icons.ban}/> "No {role.name} can conform" }
+    }
+  </h2>
+}
+
+view GapPicker(current: GroupId) {
+  <div class="gaps" role="group" aria-label="Groups with a gap">
+    <span>"Show the gap in"</span>
+    for gap in @gaps {
+      <button
+        class="plain"
+        aria-pressed={gap.group == current}
+        on.click={@chosen_group = gap.group}
+      >
+        {workspace.draft.groups[gap.group].name}
+      </button>
+    }
+  </div>
+}
+
+view GapFinding(gap: Gap) {
+  <p class="finding">
+    "In {workspace.draft.groups[gap.group].name}, the sender has only "
+    <b class="role-sender">{listed_in(gap.group, gap.pair.sender)}</b>
+    " and the receiver has only "
+    <b class="role-receiver">{listed_in(gap.group, gap.pair.receiver)}</b>
+    "."
+  </p>
+}
+
+view SoundFinding() {
+  <p class="finding">
+    "Whichever options their makers pick, a sender and a receiver share a feature in every "
+    "essential group. These two have nothing to spare, and they still fit."
+  </p>
+}
+
+view UnbuildableFinding(role: Role) {
+  group = bare_group(workspace.draft, fullest(workspace.profile, role)) else return
+
+  <p class="finding">
+    "Every product needs something from {workspace.draft.groups[group].name}, but "
+    "all of it is forbidden for {role.plural}. Make one of its features optional or required."
+  </p>
+}
+
+fn listed_in(group: GroupId, product: Product) -> Text {
+  listing(workspace.draft.names(workspace.draft.members(group).filter(id => product.has(id))))
+}
+
+fn describe(pair: Pair) -> Text {
+  "A sender with {contents(pair.sender)}, facing a receiver with {contents(pair.receiver)}"
+}
+
+fn contents(product: Product) -> Text {
+  listing(workspace.draft.names(workspace.draft.features.keys().filter(id => product.has(id))))
+}

@@ -1,0 +1,55 @@
+import test_tabs { css, open_tab }
+
+with test_tabs
+
+test "the plugs show each gap's pair, feature by feature" {
+  tab = open_tab("/")
+  expect tab.texts(css(".gaps button")) == ["Encoding", "Transport", "Security", "Identity"]
+  expect tab.texts(css(".group .badge"))
+    == ["Has a gap", "Has a gap", "Has a gap", "Has a gap", "Always fits", "Not essential"]
+
+  // Every receiver has TLS, so a sender can only miss it by using DTLS, and so CoAP and CBOR.
+  tab.click("Has a gap: show Security")
+  expect tab.texts(css(".finding"))
+    == ["In Security, the sender has only DTLS 1.3 and the receiver has only TLS 1.3."]
+  expect tab.texts(css(".pin text")) == [
+    "JSON", "CBOR", "CoAP", "DTLS 1.3", "Certificates", "Unix time", "Batches", "Offline backlog",
+  ]
+  expect tab.texts(css(".socket text")) == [
+    "JSON", "MQTT", "TLS 1.3", "Certificates", "Unix time", "Batches", "Offline backlog",
+    "Live alarms",
+  ]
+  expect tab.texts(css(".apart .band.broken")) == ["Transport", "Security"]
+  expect tab.texts(css(".spare text")) == ["Live alarms", "CBOR"]
+
+  tab.click(css(".gaps button", text: "Encoding"))
+  expect tab.texts(css(".band.broken")) == ["Encoding"]
+  expect tab.attribute(css(".pin.misfit .head"), "d")
+    != tab.attribute(css(".socket.misfit .head"), "d")
+}
+
+test "closing the gap that's shown moves on to another, and closing the last joins the plugs" {
+  tab = open_tab("/")
+  tab.click("Has a gap: show Transport")
+  tab.click("MQTT: required for senders")
+  expect tab.texts(css(".gaps button")) == ["Encoding", "Identity"]
+  expect tab.texts(css(".gaps [aria-pressed=true]")) == ["Encoding"]
+  tab.click("Signed readings: required for senders")
+  tab.click("Signed readings: required for receivers")
+  expect tab.texts(css(".bench h2")) == ["Any two conforming products can talk"]
+  expect tab.count(css(".apart")) == 0
+  expect tab.texts(css(".pin.mated text")) == [
+    "CBOR", "MQTT", "TLS 1.3", "Certificates", "Unix time", "Batches", "Offline backlog",
+    "Signed readings",
+  ]
+}
+
+test "forbidding a whole group shows no pair, and calls no group safe" {
+  tab = open_tab("/")
+  tab.click("JSON: forbidden for receivers")
+  tab.click("CBOR: forbidden for receivers")
+  expect tab.texts(css(".bench h2")) == ["No receiver can conform"]
+  expect tab.has_text(css(".finding"), "from Encoding, but all of it is forbidden for receivers")
+  expect tab.count(css(".plugs")) == 0
+  expect tab.texts(css(".group .badge")) == ["Not essential"]
+}

@@ -1,0 +1,117 @@
+// The diagram. Both plugs are drawn with their faces at x = 0, and the styles slide them apart.
+import ../rules/draft { Draft, FeatureId }
+import ../rules/search { Pair }
+import ../rules/wiring { Band, Contact, bands }
+import ./shapes { outline }
+
+const row_pitch = 30
+const rim = 12
+const sender_width = 215
+const receiver_width = 175
+
+pub view Plugs(draft: Draft, pair: Pair, description: Str) {
+  live wiring = bands(draft, pair)
+  live height = max(@wiring.sum(band => band.contacts.size), 1) * row_pitch
+  live is_apart = @wiring.any(band => band.is_broken)
+
+  <svg
+    class="plugs"
+    class.apart={@is_apart}
+    viewBox="-315 -40 590 {@height + 60}"
+    role="img"
+    aria-label={description}
+  >
+    for band in @wiring {
+      if band.is_broken { <Stripe band={band} left={-45} width={90}/> }
+    }
+    <g class="plug role-receiver">
+      <Shell width={receiver_width} height={@height}/>
+      <text class="caption" x={receiver_width / 2} y="-22">"Receiver"</text>
+      for band in @wiring { <Sockets draft={draft} band={band}/> }
+    </g>
+    <g class="plug role-sender">
+      <g transform="scale(-1 1)"><Shell width={sender_width} height={@height}/></g>
+      <text class="caption" x={-sender_width / 2} y="-22">"Sender"</text>
+      for band in @wiring { <Pins draft={draft} band={band}/> }
+    </g>
+  </svg>
+}
+
+// A plug's body, its ribbed boot and its cable, facing left.
+view Shell(width: Int, height: Int) {
+  live boot = min(height / 2, 52)
+
+  <g transform="translate({width - 2} {height / 2})">
+    <path class="cable" d="M0 0H180"/>
+    <path class="signal" d="M0 0H180"/>
+    <path class="boot" d="M0 {-@boot}Q8 -17 34 -14V14Q8 17 0 {@boot}z"/>
+    <path class="ribs" d="M13 -12v24M20 -11v22M27 -9v18"/>
+  </g>
+  <rect class="body" x="1" y={-rim} width={width - 1} height={height + 2 * rim} rx={rim}/>
+}
+
+view Stripe(band: Band, left: Int, width: Int) {
+  <rect
+    class="stripe"
+    class.broken={band.is_broken}
+    x={left}
+    y={band.first_row * row_pitch + 1}
+    width={width}
+    height={band.contacts.size * row_pitch - 2}
+    rx="4"
+  />
+}
+
+view Pins(draft: Draft, band: Band) {
+  <Stripe band={band} left={7 - sender_width} width={sender_width - 8}/>
+  <text class="band" class.broken={band.is_broken} x={14 - sender_width} y={middle(band, 0)}>
+    {shortened(draft.groups[band.group].name, 11)}
+  </text>
+  for row, contact in band.contacts key row {
+    id = contact.pin else continue
+    <g class="pin {fit(band, contact).name}" transform="translate(0 {middle(band, row)})">
+      <g class="metal">
+        <path d="M-1-2.5h22v5h-22z"/>
+        <path class="head" d={outline(draft, id)} transform="translate(23 0)"/>
+      </g>
+      <text x="-10">{shortened(draft.features[id].name, 15)}</text>
+    </g>
+  }
+}
+
+view Sockets(draft: Draft, band: Band) {
+  <Stripe band={band} left={1} width={receiver_width - 8}/>
+  for row, contact in band.contacts key row {
+    id = contact.socket else continue
+    <g class="socket {fit(band, contact).name}" transform="translate(0 {middle(band, row)})">
+      <path class="hole" d="M1-2.5h20v5h-20z"/>
+      <path class="hole head" d={outline(draft, id)} transform="translate(23 0)"/>
+      <text x="42">{shortened(draft.features[id].name, 15)}</text>
+    </g>
+  }
+}
+
+type Fit = mated | misfit | spare
+
+fn fit(band: Band, contact: Contact) -> Fit {
+  if band.is_broken { :misfit } else if contact.pin == contact.socket { :mated } else { :spare }
+}
+
+fn middle(band: Band, row: Int) -> Int { (band.first_row + row) * row_pitch + row_pitch / 2 }
+
+// SVG doesn't cut text to fit. The end of a name is kept, since that's often its version.
+fn shortened(name: Str, limit: Int) -> Text {
+  count = name.char_count()
+  if count <= limit { return name }
+  var short = "", position = 0
+  for letter in name.chars {
+    if position == limit - 5 { short.add("…") }
+    if position < limit - 5 or position >= count - 4 { short.push_char(letter) }
+    position += 1
+  }
+
+  short
+}
+
+expect shortened("Données privées", 15) == "Données privées"
+expect shortened("Transport Layer Security 1.3", 15) == "Transport … 1.3"
