@@ -46,3 +46,8 @@ h2 { margin: 0; font-family: var(--font-heading); font-size: 1.25rem; }
 .role::before { content: ""; width: 0.6rem; height: 0.6rem; border-radius: 3px; background: var(--plug); }
 
 .shape { display: inline; width: 0.7rem; margin-right: 0.45rem; fill: var(--muted-foreground); }
+
+.toolbar { display: flex; flex: none; align-items: center; gap: 0.25rem; }
+
+/* On the right, toasts would cover the plugs. */
+.toasts { --toasts-inset: auto auto 1rem 1rem; }

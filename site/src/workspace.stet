@@ -1,21 +1,66 @@
-// The open document, and all that's worked out from it.
+// The open document, its history, and all that's worked out from it.
 import storage
+import extra/undo { History }
+import widgets/dialog
+import widgets/toasts
 import ./rules/document { Document }
 import ./rules/profile { Decision }
+import ./rules/ripple { objection, ripple }
 import ./rules/verdict { judge }
 import ./samples
 
-live saved = storage.slot("document", samples.cold_chain())
+var history = History<Document>.new(max_steps: 200)
+
+// Undo mustn't erase what another tab has done.
+live saved = storage.slot("document", samples.cold_chain(), on.outside_change: @history.clear())
 
 pub live document = @saved.value
 pub live profile = @document.profile
 pub live draft = @profile.standard.draft
 pub live verdict = judge(@profile)
+pub live can_undo = @history.can_undo()
+pub live can_redo = @history.can_redo()
 
-pub fn commit(next: Document) { @saved.set(next) }
+// Every change comes through here, and is one step for Undo.
+pub fn commit(next: Document) {
+  if next == @document { return }
+  @history.record(copy @document)
+  @saved.set(next)
+}
+
+pub fn step_back() {
+  var current = copy @document
+  if @history.undo(edit current) { @saved.set(current) }
+}
+
+pub fn step_forward() {
+  var current = copy @document
+  if @history.redo(edit current) { @saved.set(current) }
+}
 
 pub fn decide(decisions: [Decision]) {
   var next = copy @document
   for decision in decisions { next.profile.decide(decision) }
   commit(next)
+}
+
+// Makes a decision, but asks first if it would overturn an earlier one.
+pub action propose(decision: Decision) {
+  skip if running
+
+  before = copy @profile
+  detail = objection(before, decision)
+  if not detail.is_empty() {
+    name = @draft.features[decision.feature].name
+    question = "Make {name} {decision.status.name} for {decision.role.plural}?"
+    if not await dialog.confirm(question, detail: detail, accept: "Go ahead") { return }
+    if @profile != before {
+      toasts.show("Another tab has changed the profile, so nothing was done.", kind: :warning)
+      return
+    }
+  }
+
+  decide([decision])
+  news = ripple(before, @profile, decision)
+  if not news.is_empty() { toasts.show(news) }
 }

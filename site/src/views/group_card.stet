@@ -63,7 +63,7 @@ view StatusSwitch(role: Role, id: FeatureId, name: Str) {
           class="plain is-{status.name}"
           aria-label="{name}: {status.name} for {role.plural}"
           aria-pressed={status == @current}
-          on.click={workspace.decide([Decision { role, feature: id, status }])}
+          on.click={workspace.propose(Decision { role, feature: id, status })}
         >
           {status.title}
         </button>

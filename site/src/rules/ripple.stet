@@ -1,0 +1,39 @@
+// Puts into words what a decision does beyond the feature that it's about.
+import ./profile { Decision, Profile, Status }
+import ./wording { listing }
+
+// Lists the other statuses that changed, or is empty if none did.
+pub fn ripple(before: Profile, after: Profile, decision: Decision) -> Text {
+  (role, draft) = (decision.role, after.standard.draft)
+  changed = draft.features.keys().filter(id => {
+    id != decision.feature and before.status(role, id) != after.status(role, id)
+  })
+
+  var sentences = List<Text>()
+  for status in Status.all {
+    names = draft.names(changed.filter(id => after.status(role, id) == status))
+    if names.is_empty() { continue }
+    sentences.push("Now {status.name} for {role.plural}: {listing(names)}.")
+  }
+
+  sentences.join(" ")
+}
+
+// Explains which earlier decisions this one would withdraw, or is empty if it would withdraw none.
+pub fn objection(profile: Profile, decision: Decision) -> Text {
+  overturned = profile.overturned_by(decision)
+  if overturned.is_empty() { return "" }
+  features = profile.standard.draft.features
+  name = features[decision.feature].name
+  sentences = overturned.map(earlier => {
+    other = features[earlier.feature].name
+    if earlier.status == :required {
+      "You required {other}, which needs {name}."
+    } else {
+      "You forbade {other}, which {name} needs."
+    }
+  })
+
+  those = if overturned.size == 1 { "that decision" } else { "those decisions" }
+  "{sentences.join(" ")} This would withdraw {those}."
+}
