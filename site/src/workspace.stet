@@ -5,6 +5,7 @@ import widgets/dialog
 import widgets/toasts
 import ./rules/document { Document }
 import ./rules/profile { Decision }
+import ./rules/remedies { Remedy }
 import ./rules/ripple { objection, ripple }
 import ./rules/verdict { judge }
 import ./samples
@@ -38,9 +39,13 @@ pub fn step_forward() {
   if @history.redo(edit current) { @saved.set(current) }
 }
 
-pub fn decide(decisions: [Decision]) {
+pub fn apply(remedy: Remedy) {
+  commit(Document { ..@document, profile: remedy.applied_to(@profile) })
+}
+
+fn decide(decision: Decision) {
   var next = copy @document
-  for decision in decisions { next.profile.decide(decision) }
+  next.profile.decide(decision)
   commit(next)
 }
 
@@ -60,7 +65,7 @@ pub action propose(decision: Decision) {
     }
   }
 
-  decide([decision])
+  decide(decision)
   news = ripple(before, @profile, decision)
   if not news.is_empty() { toasts.show(news) }
 }

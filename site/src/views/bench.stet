@@ -8,6 +8,7 @@ import ../rules/verdict { Gap }
 import ../rules/wording { listing }
 import ../workspace
 import ./plugs { Plugs }
+import ./remedy_list { RemedyList }
 
 var chosen_group: GroupId? = none
 
@@ -73,6 +74,7 @@ view GapFinding(gap: Gap) {
     <b class="role-receiver">{listed_in(gap.group, gap.pair.receiver)}</b>
     "."
   </p>
+  <RemedyList group={gap.group}/>
 }
 
 view SoundFinding() {
