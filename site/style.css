@@ -12,9 +12,11 @@
 }
 
 body { background: var(--desk); }
+p { margin-block: 0; }
 h2 { margin: 0; font-family: var(--font-heading); font-size: 1.25rem; }
 
 .sheet {
+  --background: var(--card);
   border: 1px solid var(--border);
   border-radius: 0.8rem;
   background: var(--card);
@@ -51,3 +53,20 @@ h2 { margin: 0; font-family: var(--font-heading); font-size: 1.25rem; }
 
 /* On the right, toasts would cover the plugs. */
 .toasts { --toasts-inset: auto auto 1rem 1rem; }
+
+.keyword {
+  display: inline-block;
+  padding: 0.1rem 0.45rem;
+  border-radius: 0.3rem;
+  background: var(--tint);
+  color: var(--ink);
+  font-size: 0.72rem;
+  font-weight: 700;
+  letter-spacing: 0.04em;
+  white-space: nowrap;
+}
+
+@media print {
+  body { background: none; }
+  .screen-only { display: none !important; }
+}

@@ -12,3 +12,6 @@ h1 { font-size: clamp(1.35rem, 3vw, 1.8rem); }
   letter-spacing: 0.1em;
   text-transform: uppercase;
 }
+
+main { margin-top: 0.5rem; }
+main > :global([role="tabpanel"]) { margin-top: 1rem; }

@@ -1,10 +1,12 @@
 import widgets/dialog
 import widgets/shortcuts { Command }
+import widgets/tabs
 import widgets/toasts
 import widgets/tooltips
 import ./views/editor { Editor }
+import ./views/requirements_table { RequirementsTable }
 import ./views/toolbar { Toolbar }
-import ./workspace
+import ./workspace { Screen }
 
 type Shortcut = undo | redo
 
@@ -32,9 +34,30 @@ view Page() {
       </hgroup>
       <Toolbar/>
     </header>
-    <main><Editor/></main>
+    <Screens/>
     <dialog.ConfirmDialog/>
     <toasts.ToastList/>
     <tooltips.Tooltips/>
   </div>
+}
+
+view Screens() {
+  <main>
+    <tabs.Tabs
+      id="screens"
+      class="screen-only"
+      aria-label="Screens"
+      items={Screen.all}
+      selected={workspace.screen}
+      on.select={workspace.show(value)}
+    >
+      view label(screen) { {screen.title} }
+    </tabs.Tabs>
+    <tabs.Panel id="screens">
+      match workspace.screen {
+        :profile => <Editor/>
+        :requirements => <RequirementsTable/>
+      }
+    </tabs.Panel>
+  </main>
 }

@@ -1,4 +1,5 @@
 // The open document, its history, and all that's worked out from it.
+import browser
 import storage
 import extra/undo { History }
 import widgets/dialog
@@ -8,8 +9,15 @@ import ./rules/profile { Decision }
 import ./rules/remedies { Remedy }
 import ./rules/ripple { objection, ripple }
 import ./rules/verdict { judge }
+import ./rules/wording { file_name }
 import ./samples
 
+pub table Screen | title: Str {
+  profile        | "Profile"
+  requirements   | "Requirements"
+}
+
+pub var screen = Screen.profile
 var history = History<Document>.new(max_steps: 200)
 
 // Undo mustn't erase what another tab has done.
@@ -21,6 +29,8 @@ pub live draft = @profile.standard.draft
 pub live verdict = judge(@profile)
 pub live can_undo = @history.can_undo()
 pub live can_redo = @history.can_redo()
+
+pub fn show(next: Screen) { @screen = next }
 
 // Every change comes through here, and is one step for Undo.
 pub fn commit(next: Document) {
@@ -68,4 +78,8 @@ pub action propose(decision: Decision) {
   decide(decision)
   news = ripple(before, @profile, decision)
   if not news.is_empty() { toasts.show(news) }
+}
+
+pub fn download(text: Str, extension: Str) {
+  Files.download(File([text], file_name(@document.title, extension)))
 }

@@ -53,6 +53,18 @@ pub fn Draft.is_in(self, id: Str, group: Str) -> Bool {
 
 pub fn Draft.names(self, ids: [FeatureId]) -> List<Text> { ids.map(id => @features[id].name) }
 
+// Numbers a feature by its place. The sign keeps a spreadsheet from reading §1.10 as 1.1.
+pub fn Draft.clause(self, id: FeatureId) -> Text {
+  group = @features[id].group
+  section = @groups.keys().find(group) else panic("every feature's group is listed")
+  "§{section + 1}.{@position(id) + 1}"
+}
+
+// Returns a feature's place in its group, counting from 0.
+pub fn Draft.position(self, id: FeatureId) -> Int {
+  @members(@features[id].group).find(id) else panic("a feature is in its own group")
+}
+
 // Adds a group, or replaces the one that has this id.
 pub fn Draft.put_group(edit self, id: Str, group: Group) { @groups[id] = group }
 

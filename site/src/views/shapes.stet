@@ -19,10 +19,7 @@ table Shape | path: Literal {
 expect Shape.all.size == max_group_size
 
 // Returns an SVG path around the origin, which fits in a square of 20 units.
-pub fn outline(draft: Draft, id: FeatureId) -> Literal {
-  position = draft.members(draft.features[id].group).find(id) else panic("it's in its own group")
-  Shape.all[position].path
-}
+pub fn outline(draft: Draft, id: FeatureId) -> Literal { Shape.all[draft.position(id)].path }
 
 pub view ShapeIcon(draft: Draft, id: FeatureId) {
   <svg class="shape" viewBox="-10 -10 20 20" aria-hidden="true"><path d={outline(draft, id)}/></svg>

@@ -1,0 +1,50 @@
+// The requirements table, which has a row for each feature.
+import csv
+import fields
+import ./draft { FeatureId }
+import ./profile { Profile, Status }
+import ./wording { listing }
+
+pub data Requirement {
+  id: FeatureId,
+  clause: Text,
+  feature: Text,
+  group: Text,
+  sender: Status,
+  receiver: Status,
+  needs: Text,
+}
+
+pub Requirement is fields.Fields
+
+pub fn requirements(profile: Profile) -> List<Requirement> {
+  draft = profile.standard.draft
+  draft.groups.keys().flat_map(group => draft.members(group)).map(id => requirement(profile, id))
+}
+
+fn requirement(profile: Profile, id: FeatureId) -> Requirement {
+  draft = profile.standard.draft
+  feature = draft.features[id]
+  Requirement {
+    id,
+    clause: draft.clause(id),
+    feature: feature.name,
+    group: draft.groups[feature.group].name,
+    sender: profile.status(:sender, id),
+    receiver: profile.status(:receiver, id),
+    needs: listing(draft.names(feature.needs)),
+  }
+}
+
+pub const headings: List<Text> = ["Clause", "Feature", "Group", "Sender", "Receiver", "Needs"]
+
+pub fn Requirement.cells(self) -> List<Text> {
+  [@clause, @feature, @group, @sender.keyword, @receiver.keyword, @needs]
+}
+
+pub fn requirements_csv(profile: Profile) -> Text {
+  var writer = csv.Writer.for_people(',')
+  writer.write_row(headings)
+  for row in requirements(profile) { writer.write_row(row.cells()) }
+  "\u{feff}{writer.take_text()}"  // Excel needs this mark to read UTF-8.
+}

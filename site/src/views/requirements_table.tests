@@ -1,0 +1,49 @@
+import test_tabs { css, open_tab, role }
+
+with test_tabs
+
+test "the table has each feature's clause, statuses and needs" {
+  tab = open_tab("/")
+  tab.click(role(:tab, "Requirements"))
+  expect tab.texts(css("tbody strong")).size == 20
+  cells = tab.texts(css("tbody tr:has(strong) td"))
+  expect cells[18..24] == [
+    "§1.4",
+    "EXI",
+    "Encoding",
+    "MUST NOT Ruled out with XML",
+    "MUST NOT Ruled out with XML",
+    "XML",
+  ]
+  expect cells[30..36]
+    == ["§2.2", "MQTT", "Transport", "MAY", "MUST Needed by Live alarms", "TLS 1.3"]
+  expect tab.has_text(css(".clause"), "Encoding, Transport, Security, Identity and Timestamps.")
+}
+
+test "the table warns of the gaps until they're closed" {
+  tab = open_tab("/")
+  tab.click("MQTT: required for senders")
+  tab.click(role(:tab, "Requirements"))
+  expect tab.texts(css(".assurance")) == [
+    "Two conforming products could still fail to talk, with nothing in common in Encoding or Identity.",
+  ]
+  tab.click(role(:tab, "Profile"))
+  tab.click("Signed readings: required for senders")
+  tab.click("Signed readings: required for receivers")
+  tab.click(role(:tab, "Requirements"))
+  expect tab.texts(css(".assurance"))
+    == ["Every conforming sender can talk to every conforming receiver."]
+}
+
+test "a search narrows the table, but not the download" {
+  tab = open_tab("/")
+  tab.click(role(:tab, "Requirements"))
+  tab.type("Search", "cbor")
+  expect tab.texts(css("tbody strong")) == ["CBOR", "CoAP", "Signed readings"]
+  tab.click("Download CSV")
+  file = tab.downloads()[0]
+  expect file.name == "cold-chain-profile.csv"
+  text = file.text().replace("\"", "")
+  expect text.lines().size == 21
+  expect text.lines()[6] == "§2.2,MQTT,Transport,MAY,MUST,TLS 1.3"
+}
