@@ -3,6 +3,7 @@ import widgets/shortcuts { Command }
 import widgets/tabs
 import widgets/toasts
 import widgets/tooltips
+import ./views/checklists { Checklists }
 import ./views/editor { Editor }
 import ./views/requirements_table { RequirementsTable }
 import ./views/toolbar { Toolbar }
@@ -57,6 +58,7 @@ view Screens() {
       match workspace.screen {
         :profile => <Editor/>
         :requirements => <RequirementsTable/>
+        :checklist => <Checklists/>
       }
     </tabs.Panel>
   </main>

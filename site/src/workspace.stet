@@ -4,8 +4,9 @@ import storage
 import extra/undo { History }
 import widgets/dialog
 import widgets/toasts
-import ./rules/document { Document }
-import ./rules/profile { Decision }
+import ./rules/document { Document, Tick }
+import ./rules/draft { FeatureId }
+import ./rules/profile { Decision, Role }
 import ./rules/remedies { Remedy }
 import ./rules/ripple { objection, ripple }
 import ./rules/verdict { judge }
@@ -15,6 +16,7 @@ import ./samples
 pub table Screen | title: Str {
   profile        | "Profile"
   requirements   | "Requirements"
+  checklist      | "Checklist"
 }
 
 pub var screen = Screen.profile
@@ -79,6 +81,14 @@ pub action propose(decision: Decision) {
   news = ripple(before, @profile, decision)
   if not news.is_empty() { toasts.show(news) }
 }
+
+pub fn tick(role: Role, feature: FeatureId, is_ticked: Bool) {
+  var next = copy @document
+  next.set_tick(Tick { role, feature }, is_ticked)
+  commit(next)
+}
+
+pub fn clear_ticks() { commit(Document { ..@document, ticks: [] }) }
 
 pub fn download(text: Str, extension: Str) {
   Files.download(File([text], file_name(@document.title, extension)))

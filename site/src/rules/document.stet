@@ -1,5 +1,30 @@
 // All that's saved in the browser, and in a file.
 import json { Json }
-import ./profile { Profile }
+import ./draft { FeatureId }
+import ./product { Product }
+import ./profile { Profile, Role }
 
-pub data Document is Json { title: Text, draft_title: Text, profile: Profile }
+// A box that an implementer has ticked in the checklist.
+pub data Tick is Json { role: Role, feature: FeatureId }
+
+pub data Document is Json {
+  title: Text,
+  draft_title: Text,
+  profile: Profile,
+  ticks: List<Tick> = [],
+}
+
+// A tick on a feature that isn't in the draft has no box to clear it by, so it doesn't count.
+pub fn Document.ticked(self, role: Role) -> Product {
+  features = @profile.standard.draft.features
+  Set.of(
+    @ticks
+      .filter(tick => tick.role == role and features.has(tick.feature))
+      .map(tick => tick.feature)
+  )
+}
+
+pub fn Document.set_tick(edit self, tick: Tick, is_ticked: Bool) {
+  @ticks.retain(other => other != tick)
+  if is_ticked { @ticks.push(tick) }
+}

@@ -29,3 +29,10 @@ pub fn small_profile(decisions: [(Role, Status, Str)]) -> Profile {
   for (role, status, feature) in decisions { profile.decide(Decision { role, feature, status }) }
   profile
 }
+
+// The small draft's features, as a type that a test can generate.
+pub type Known = json | cbor | http | coap | alarms
+
+pub fn generated_profile(choices: [(Role, Status, Known)]) -> Profile {
+  small_profile(choices.map(((role, status, known)) => (role, status, known.name)))
+}

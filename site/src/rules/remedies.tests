@@ -1,4 +1,4 @@
-import ./fixtures { small_profile }
+import ./fixtures { Known, generated_profile, small_profile }
 import ./verdict { judge }
 
 fn titles(profile: Profile, group: GroupId) -> List<Text> {
@@ -21,12 +21,10 @@ test "a remedy isn't offered if it would leave no sender with a transport" {
     == ["Require JSON for senders", "Require CBOR for receivers", "Require CBOR for both"]
 }
 
-type Known = json | cbor | http | coap | alarms
-
 test "a remedy closes its gap, opens no other, and overturns nothing" (
   choices: List<(Role, Status, Known)>,
 ) {
-  profile = small_profile(choices.map(((role, status, known)) => (role, status, known.name)))
+  profile = generated_profile(choices)
   :leaky(gaps) = judge(profile) else return
   for gap in gaps {
     for remedy in remedies(profile, gap.group) {

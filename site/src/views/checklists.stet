@@ -1,0 +1,74 @@
+// A checklist for each role. An implementer ticks what their product has, and sees if it conforms.
+import ../rules/checklist { Item, checklist }
+import ../rules/draft { FeatureId }
+import ../rules/product { Product, is_conforming }
+import ../rules/profile { Role }
+import ../rules/wording { listing }
+import ../workspace
+import ./report { PrintButton, Report }
+
+pub view Checklists() {
+  <Report title="Checklist for implementers">
+    view buttons() {
+      <button on.click={workspace.clear_ticks()}>"Clear ticks"</button>
+      <PrintButton/>
+    }
+    <p>"Tick each feature that your product implements, and leave the rest empty."</p>
+    <div class="roles">
+      for role in Role.all { <RoleChecklist role={role}/> }
+    </div>
+  </Report>
+}
+
+view RoleChecklist(role: Role) {
+  live sections = checklist(workspace.profile, role)
+  live ticked = workspace.document.ticked(role)
+  live faults = @sections.sum(section => section.count_faults(workspace.draft, @ticked))
+
+  <section class="checklist role-{role.name}" aria-label="{role.title} checklist">
+    <header>
+      <h3>{role.title}</h3>
+      <span role="status">
+        if is_conforming(workspace.profile, role, @ticked) {
+          <span class="badge success">"Conforms"</span>
+        } else {
+          <span class="badge warning">"{@faults.with_noun("thing", "things")} to settle"</span>
+        }
+      </span>
+    </header>
+    for section in @sections {
+      <fieldset>
+        <legend>
+          {workspace.draft.groups[section.group].name}
+          if section.awaits_choice(workspace.draft, @ticked) {
+            " " <small>"Choose at least one"</small>
+          }
+        </legend>
+        for item in section.items { <Line role={role} item={item} ticked={@ticked}/> }
+      </fieldset>
+    }
+  </section>
+}
+
+view Line(role: Role, item: Item, ticked: Product) {
+  feature = workspace.draft.features[item.feature]
+
+  <label>
+    <input
+      type="checkbox"
+      aria-label="{role.title} {item.status.keyword} have {feature.name}"
+      checked={ticked.has(item.feature)}
+      on.change={workspace.tick(role, item.feature, checked)}
+    />
+    <span class="keyword is-{item.status.name}">{item.status.keyword}</span>
+    <strong>{feature.name}</strong>
+    match item.fault(workspace.draft, ticked) {
+      some(:not_allowed) => <small class="fault">"Take this out"</small>
+      some(:lacks(unmet)) => <small class="fault">"Still needs {names(unmet)}"</small>
+      some(:missing) => <small class="pending">"To do"</small>
+      none => if not feature.needs.is_empty() { <small>"Needs {names(feature.needs)}"</small> }
+    }
+  </label>
+}
+
+fn names(ids: [FeatureId]) -> Text { listing(workspace.draft.names(ids)) }
