@@ -5,13 +5,12 @@ import ../rules/product { Product, is_conforming }
 import ../rules/profile { Role }
 import ../rules/wording { listing }
 import ../workspace
-import ./report { PrintButton, Report }
+import ./report { Report }
 
 pub view Checklists() {
   <Report title="Checklist for implementers">
     view buttons() {
       <button on.click={workspace.clear_ticks()}>"Clear ticks"</button>
-      <PrintButton/>
     }
     <p>"Tick each feature that your product implements, and leave the rest empty."</p>
     <div class="roles">

@@ -46,3 +46,13 @@ test "ticking leads an implementer to a product that conforms" {
   tab.click("Clear ticks")
   expect not tab.is_checked("Sender MAY have CoAP")
 }
+
+test "the Markdown download has the latest decisions" {
+  tab = open_tab("/")
+  tab.click("Uptime: forbidden for senders")
+  tab.click(role(:tab, "Checklist"))
+  tab.click("Download Markdown")
+  file = tab.downloads()[0]
+  expect file.name == "cold-chain-profile.md"
+  expect file.text().contains("| §5.3 | Uptime | Timestamps | MUST NOT | MAY |")
+}

@@ -1,5 +1,6 @@
 // The frame that the requirements and the checklist share.
 import icons { Icon }
+import ../rules/markdown { to_markdown }
 import ../rules/wording { assurance }
 import ../workspace
 
@@ -7,7 +8,13 @@ pub view Report(title: Str, buttons: view(), children: view()) {
   <article class="sheet">
     <header>
       <h2>{title}</h2>
-      <div class="toolbar screen-only">buttons()</div>
+      <div class="toolbar screen-only">
+        buttons()
+        <button on.click={workspace.download(to_markdown(workspace.document), "md")}>
+          <Icon name={icons.download}/>"Download Markdown"
+        </button>
+        <button on.click={Window.print()}><Icon name={icons.printer}/>"Print"</button>
+      </div>
     </header>
     <p
       class="assurance alert"
@@ -18,8 +25,4 @@ pub view Report(title: Str, buttons: view(), children: view()) {
     </p>
     children()
   </article>
-}
-
-pub view PrintButton() {
-  <button on.click={Window.print()}><Icon name={icons.printer}/>"Print"</button>
 }

@@ -4,7 +4,7 @@ import ../rules/profile { Role, Status }
 import ../rules/requirements { Requirement, requirements, requirements_csv }
 import ../rules/wording { conformance_clause, reason }
 import ../workspace
-import ./report { PrintButton, Report }
+import ./report { Report }
 
 const keywords =
   Status.all.map(status => FilterOption { value: status.name, label: status.keyword })
@@ -26,7 +26,6 @@ pub view RequirementsTable() {
       <button on.click={workspace.download(requirements_csv(workspace.profile), "csv")}>
         <Icon name={icons.download}/>"Download CSV"
       </button>
-      <PrintButton/>
     }
     <p class="clause">{conformance_clause(workspace.draft)}</p>
     <data_table.Toolbar table={@table} class="screen-only"/>
