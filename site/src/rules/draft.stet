@@ -78,3 +78,32 @@ pub fn Draft.put_feature(edit self, id: Str, feature: Feature) {
   if size >= max_group_size and not @is_in(id, feature.group) { fail Refusal.group_is_full }
   @features[id] = feature
 }
+
+// Removes a feature. Those that needed it stay, and no longer do.
+pub fn Draft.remove_feature(edit self, id: Str) {
+  while @first_to_need(id) is some(needy) { @drop_need(needy, id) }
+  @features.retain((other, _) => other != id)
+}
+
+fn Draft.drop_need(edit self, id: Str, dropped: Str) {
+  feature = @features[id]
+  @features[id] = Feature { ..feature, needs: feature.needs.filter(need => need != dropped) }
+}
+
+fn Draft.first_to_need(self, id: Str) -> FeatureId? {
+  claim if result is none {
+    every _, feature in @features { not feature.needs.has(id) }
+  }
+
+  for needy, feature in @features {
+    if feature.needs.has(id) { return needy }
+  }
+
+  none
+}
+
+// Removes a group, with all its features.
+pub fn Draft.remove_group(edit self, id: Str) {
+  while @members(id).first() is some(member) { @remove_feature(member) }
+  @groups.retain((other, _) => other != id)
+}

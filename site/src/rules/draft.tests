@@ -26,3 +26,11 @@ test "a draft reads back from JSON, unless it names something that it doesn't li
   expect json.try_decode<Draft>(text.replace(`["cbor"]`, `["xml"]`)) is none
   expect json.try_decode<Draft>(text.replace(`"group":"extras"`, `"group":"more"`)) is none
 }
+
+test "removing a group removes its features, and every need for them" {
+  var draft = small_draft()
+  draft.remove_group("encoding")
+  expect draft.groups.keys() == ["transport", "extras"]
+  expect draft.features.keys() == ["http", "coap", "alarms"]
+  expect draft.features["coap"].needs == [] and draft.features["alarms"].needs == ["coap"]
+}

@@ -94,6 +94,17 @@ pub fn Profile.decide(edit self, decision: Decision) {
   @decisions = kept
 }
 
+// Makes the same decisions about a changed draft. If a new need sets two at odds, the later one
+// wins.
+pub fn Profile.carried_over(self, draft: Draft) -> Profile {
+  var profile = Profile(Standard(draft))
+  for decision in @decisions {
+    if draft.features.has(decision.feature) { profile.decide(decision) }
+  }
+
+  profile
+}
+
 pub data SavedProfile is Json { draft: Draft, decisions: List<Decision> }
 
 // A file may have been written by hand, so its decisions are made again as it's read.

@@ -1,4 +1,4 @@
-import ./fixtures { small_profile }
+import ./fixtures { add, small_draft, small_profile }
 
 fn listed(profile: Profile, role: Role, status: Status) -> List<FeatureId> {
   profile.standard.draft.features.keys().filter(id => profile.status(role, id) == status)
@@ -40,4 +40,16 @@ test "a new decision overturns only those that it can't live with" {
 test "making a feature optional lifts a ban on what it needs" {
   profile = small_profile([(:sender, :forbidden, "cbor"), (:sender, :optional, "alarms")])
   expect profile.decisions == []
+}
+
+test "decisions are carried over to a changed draft, and the later of two that now clash is kept" {
+  profile = small_profile([
+    (:sender, :forbidden, "json"), (:sender, :required, "http"), (:sender, :required, "alarms"),
+  ])
+  var draft = small_draft()
+  add(edit draft, "transport", "http", needs: ["json"])
+  draft.remove_feature("alarms")
+  after = profile.carried_over(draft)
+  expect listed(after, :sender, :required) == ["json", "http"]
+  expect after.decisions.size == 1
 }
