@@ -4,6 +4,7 @@ import widgets/tabs
 import widgets/toasts
 import widgets/tooltips
 import ./views/checklists { Checklists }
+import ./views/draft_board { DraftBoard }
 import ./views/editor { Editor }
 import ./views/requirements_table { RequirementsTable }
 import ./views/toolbar { Toolbar }
@@ -59,6 +60,7 @@ view Screens() {
         :profile => <Editor/>
         :requirements => <RequirementsTable/>
         :checklist => <Checklists/>
+        :draft => <DraftBoard/>
       }
     </tabs.Panel>
   </main>

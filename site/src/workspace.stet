@@ -5,10 +5,10 @@ import extra/undo { History }
 import widgets/dialog
 import widgets/toasts
 import ./rules/document { Document, Tick }
-import ./rules/draft { FeatureId }
+import ./rules/draft { Draft, FeatureId }
 import ./rules/profile { Decision, Role }
 import ./rules/remedies { Remedy }
-import ./rules/ripple { objection, ripple }
+import ./rules/ripple { casualties, objection, ripple }
 import ./rules/verdict { judge }
 import ./rules/wording { file_name }
 import ./samples
@@ -17,6 +17,7 @@ pub table Screen | title: Str {
   profile        | "Profile"
   requirements   | "Requirements"
   checklist      | "Checklist"
+  draft          | "Draft standard"
 }
 
 pub var screen = Screen.profile
@@ -80,6 +81,13 @@ pub action propose(decision: Decision) {
   decide(decision)
   news = ripple(before, @profile, decision)
   if not news.is_empty() { toasts.show(news) }
+}
+
+pub fn redraft(changed: Draft) {
+  after = @profile.carried_over(changed)
+  news = casualties(@profile, after)
+  commit(Document { ..@document, profile: after })
+  if not news.is_empty() { toasts.show(news, kind: :warning, duration: 0s) }
 }
 
 pub fn tick(role: Role, feature: FeatureId, is_ticked: Bool) {

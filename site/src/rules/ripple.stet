@@ -37,3 +37,12 @@ pub fn objection(profile: Profile, decision: Decision) -> Text {
   those = if overturned.size == 1 { "that decision" } else { "those decisions" }
   "{sentences.join(" ")} This would withdraw {those}."
 }
+
+// Lists the decisions that a change to the draft has withdrawn, or is empty if there are none.
+pub fn casualties(before: Profile, after: Profile) -> Text {
+  features = after.standard.draft.features
+  lost = before.decisions.filter(it => features.has(it.feature) and not after.decisions.has(it))
+  if lost.is_empty() { return "" }
+  phrases = lost.map(it => "{features[it.feature].name} {it.status.name} for {it.role.plural}")
+  "That set decisions at odds, so the earlier ones were withdrawn: {listing(phrases)}."
+}

@@ -89,7 +89,11 @@ view UnbuildableFinding(role: Role) {
 
   <p class="finding">
     "Every product needs something from {workspace.draft.groups[group].name}, but "
-    "all of it is forbidden for {role.plural}. Make one of its features optional or required."
+    if workspace.draft.members(group).is_empty() {
+      "it has no features. Add one under Draft standard."
+    } else {
+      "all of it is forbidden for {role.plural}. Make one of its features optional or required."
+    }
   </p>
 }
 

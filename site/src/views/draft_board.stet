@@ -1,0 +1,86 @@
+// The screen where a working group enters its own draft standard.
+import icons { Icon }
+import page
+import ../rules/draft { Feature, FeatureId, Group, GroupId, max_group_size }
+import ../rules/wording { listing }
+import ../workspace
+import ./feature_form { FeatureForm }
+import ./group_form { GroupForm }
+import ./title_form { TitleForm }
+
+type Form = titles | group(GroupId, Group) | feature(FeatureId, Feature)
+
+var form: Form? = none
+
+pub view DraftBoard() {
+  <div class="intro">
+    <p class="muted">
+      "List what the draft standard offers. Put alternatives in one group, and say what each one needs."
+    </p>
+    <div class="row">
+      <button on.click={@form = :titles}>"Edit titles"</button>
+      <button class="primary" on.click={@form = :group(page.uuid(), Group { name: "" })}>
+        <Icon name={icons.plus}/>"Add group"
+      </button>
+    </div>
+  </div>
+  if workspace.draft.groups.is_empty() {
+    <p class="empty">"There are no groups yet. Encoding and Transport are often the first two."</p>
+  }
+  <div class="board" tabindex="-1">
+    for id, group in workspace.draft.groups key id { <GroupColumn id={id} group={group}/> }
+  </div>
+  match @form {
+    some(:titles) => <TitleForm on.close={@form = none}/>
+    some(:group(id, group)) => <GroupForm id={id} start={group} on.close={@form = none}/>
+    some(:feature(id, feature)) => <FeatureForm id={id} start={feature} on.close={@form = none}/>
+    none => {}
+  }
+}
+
+view GroupColumn(id: GroupId, group: Group) {
+  live members = workspace.draft.members(id)
+
+  <section class="sheet" aria-label={group.name}>
+    <header>
+      <h2>{group.name}</h2>
+      <span class="badge">
+        if group.is_essential { "Essential" } else { "Not essential" }
+      </span>
+      <EditButton label="Edit group {group.name}" on.click={@form = :group(id, group)}/>
+    </header>
+    for member in @members {
+      <FeatureLine id={member} feature={workspace.draft.features[member]}/>
+    }
+    if @members.size < max_group_size {
+      <button
+        class="ghost add"
+        aria-label="Add feature to {group.name}"
+        on.click={@form = :feature(page.uuid(), Feature { name: "", group: id })}
+      >
+        <Icon name={icons.plus}/>"Add feature"
+      </button>
+    } else {
+      <small class="muted add">"This group is full, at {max_group_size} features."</small>
+    }
+  </section>
+}
+
+view FeatureLine(id: FeatureId, feature: Feature) {
+  <div class="line">
+    <span>
+      <strong>{feature.name}</strong>
+      if not feature.needs.is_empty() {
+        " "
+        <small class="muted">"needs {listing(workspace.draft.names(feature.needs))}"</small>
+      }
+    </span>
+    <EditButton label="Edit {feature.name}" on.click={@form = :feature(id, feature)}/>
+  </div>
+}
+
+view EditButton(label: Str, ...button) {
+  <button class="ghost icon small pencil" aria-label={label} data-tip="Edit" ...>
+    <Icon name={icons.pencil}/>
+  </button>
+}

@@ -1,0 +1,110 @@
+import test_tabs { BrowserTab, css, open_tab, role, wait }
+import ../helpers { status }
+
+with test_tabs
+
+fn open_draft() -> BrowserTab {
+  tab = open_tab("/")
+  tab.click(role(:tab, "Draft standard"))
+  tab
+}
+
+fn add_need(tab: BrowserTab, name: Str) {
+  tab.type("Needs", name)
+  tab.click(role(:option, name))
+}
+
+test "a new feature can be required, and brings its needs along" {
+  tab = open_draft()
+  tab.click("Add feature to Transport")
+  tab.type("Name", " QUIC ")
+  add_need(tab, "Certificates")
+  tab.click("Save")
+  tab.click(role(:tab, "Profile"))
+  tab.click("QUIC: required for senders")
+  expect status(tab, "Certificates for senders") == "Required"
+}
+
+test "a blank or repeated name is refused, and a canceled form leaves nothing behind" {
+  tab = open_draft()
+  tab.click("Add feature to Encoding")
+  tab.click("Save")
+  expect tab.is_visible("Give it a name.")
+  tab.type("Name", "mqtt")
+  tab.click("Save")
+  expect tab.is_visible("That name is already in use.")
+  tab.click("Cancel")
+  tab.click("Edit CoAP")
+  expect tab.value("Name") == "CoAP"
+  tab.click("Save")
+  expect tab.count(css("dialog")) == 0 and tab.is_disabled("Undo")
+}
+
+test "a new need that sets two decisions at odds withdraws one, and says so" {
+  tab = open_draft()
+  tab.click("Edit MQTT")
+  add_need(tab, "EXI")
+  tab.click("Save")
+  expect tab.has_text(css(".toast"), "withdrawn: XML forbidden for receivers.")
+  tab.click(role(:tab, "Profile"))
+  expect status(tab, "XML for receivers") == "Required"
+  expect status(tab, "MQTT for senders") == "Forbidden"
+}
+
+test "deleting a group takes its features out of what others need, until it's undone" {
+  tab = open_draft()
+  tab.click("Edit group Security")
+  tab.click("Delete")
+  expect tab.texts(css("[aria-label=Transport] small")) == ["needs CBOR", "needs HTTPS"]
+  tab.click("Undo")
+  expect tab.texts(css("[aria-label=Security] strong")) == ["TLS 1.3", "DTLS 1.3"]
+}
+
+test "deleting a required feature releases its needs" {
+  tab = open_draft()
+  tab.click("Edit Live alarms")
+  tab.click("Delete")
+  tab.click(role(:tab, "Profile"))
+  expect status(tab, "MQTT for receivers") == "Optional"
+}
+
+test "a group that's no longer essential has no gap" {
+  tab = open_draft()
+  tab.click("Edit group Identity")
+  tab.click(role(:checkbox, "Essential"))
+  tab.click("Save")
+  tab.click(role(:tab, "Profile"))
+  expect tab.texts(css(".gaps button")) == ["Encoding", "Transport", "Security"]
+}
+
+test "an essential group with no features says what it lacks" {
+  tab = open_draft()
+  tab.click("Add group")
+  tab.type("Name", "Units")
+  tab.press("enter")
+  tab.click(role(:tab, "Profile"))
+  expect tab.has_text(css(".finding"), "from Units, but it has no features.")
+}
+
+test "a feature can't be saved into a group that another tab has deleted" {
+  tab = open_draft()
+  tab.click("Edit Uptime")
+  other = open_draft()
+  other.click("Edit group Timestamps")
+  other.click("Delete")
+  wait(1s)
+  tab.click("Save")
+  expect tab.is_visible("Its group has been deleted.")
+}
+
+test "the titles can be changed, but not left blank" {
+  tab = open_draft()
+  tab.click("Edit titles")
+  tab.type("Title of the profile", " ")
+  tab.click("Save")
+  expect tab.is_visible("Give each a title.")
+  tab.type("Title of the profile", "Vaccines")
+  tab.type("Title of the draft standard", "SRE 15")
+  tab.click("Save")
+  expect tab.texts(css("h1")) == ["Vaccines"] and tab.is_visible("A profile of SRE 15")
+}

@@ -1,0 +1,82 @@
+import text_search
+import unicode
+import widgets/combobox { MultiSelect, Option }
+import widgets/toasts
+import ../rules/draft { Feature, FeatureId, Refusal, max_group_size }
+import ../rules/naming { name_problem }
+import ../workspace
+import ./form_dialog { FormDialog }
+
+pub view FeatureForm(id: FeatureId, start: Feature, on.close) {
+  var feature = copy start
+  var problem: Text? = none
+  live exists = workspace.draft.features.has(id)
+  live others = workspace.draft.features.keys().filter(other => other != id)
+
+  fn save() {
+    var draft = copy workspace.draft
+    @problem = name_problem(@feature.name, draft.names(@others))
+    if @problem is not none { return }
+
+    // A need that another tab has deleted is no longer shown, so it isn't saved.
+    needs = @feature.needs.filter(need => @others.has(need))
+    draft.put_feature(id, Feature {
+      ..@feature,
+      name: unicode.trim(@feature.name),
+      needs,
+    }) catch refusal {
+      @problem = explain(refusal)
+      return
+    }
+
+    workspace.redraft(draft)
+    on.close()
+  }
+
+  fn delete() {
+    var draft = copy workspace.draft
+    draft.remove_feature(id)
+    workspace.redraft(draft)
+    toasts.show("Deleted {start.name}. Undo brings it back.")
+    on.close()
+  }
+
+  <FormDialog
+    title={if @exists { "Edit feature" } else { "New feature" }}
+    problem={@problem}
+    can_delete={@exists}
+    on.save={save()}
+    on.delete={delete()}
+    on.close={on.close()}
+  >
+    <label>"Name" <input autofocus value={edit @feature.name}/></label>
+    <label>"Note" <input value={edit @feature.note}/></label>
+    <NeedsField needs={edit @feature.needs} candidates={@others}/>
+  </FormDialog>
+}
+
+view NeedsField(edit needs: List<FeatureId>, candidates: [FeatureId]) {
+  var search = ""
+  live options =
+    candidates.map(id => Option { value: id, label: workspace.draft.features[id].name })
+
+  <div class="field">
+    <label for="needs">"Needs"</label>
+    <MultiSelect
+      id="needs"
+      chosen={@needs.filter_map(id => @options.first_where(option => option.value == id))}
+      options={@options.filter(option => text_search.contains(option.label, @search))}
+      on.search={@search = value}
+      on.change={@needs = value.map(option => option.value)}
+    />
+    <small class="muted">"A product can’t have this feature without all of those."</small>
+  </div>
+}
+
+fn explain(refusal: Refusal) -> Text {
+  match refusal {
+    :unknown_group => "Its group has been deleted."
+    :unknown_need => "Something that it needs has been deleted."
+    :group_is_full => "A group holds at most {max_group_size} features."
+  }
+}

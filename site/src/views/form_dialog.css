@@ -1,0 +1,1 @@
+.delete { margin-inline-end: auto; }
