@@ -49,7 +49,7 @@ h2 { margin: 0; font-family: var(--font-heading); font-size: 1.25rem; }
 
 .shape { display: inline; width: 0.7rem; margin-right: 0.45rem; fill: var(--muted-foreground); }
 
-.toolbar { display: flex; flex: none; align-items: center; gap: 0.25rem; }
+.toolbar { display: flex; flex-wrap: wrap; align-items: center; }
 
 /* On the right, toasts would cover the plugs. */
 .toasts { --toasts-inset: auto auto 1rem 1rem; }

@@ -36,6 +36,11 @@ view Page() {
       </hgroup>
       <Toolbar/>
     </header>
+    if workspace.is_unreadable {
+      <p class="alert warning" role="alert">
+        "The profile in this browser couldn’t be read, so this is the sample."
+      </p>
+    }
     <Screens/>
     <dialog.ConfirmDialog/>
     <toasts.ToastList/>

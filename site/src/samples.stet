@@ -7,7 +7,25 @@ import ./rules/standard { Standard }
 // A feature's id, name, note and needs. It can need only the features that come before it.
 type Entry = (Str, Str, Str, List<Text>)
 
-pub fn cold_chain() -> Document {
+pub table Starter | title: Str {
+  blank           | "Blank draft"
+  cold_chain      | "Sample: cold chain"
+  invoices        | "Sample: invoices"
+}
+
+pub fn Starter.document(self) -> Document {
+  match self {
+    :blank => Document {
+      title: "Untitled Profile",
+      draft_title: "an untitled draft",
+      profile: decided(Draft(), []),
+    }
+    :cold_chain => cold_chain()
+    :invoices => invoices()
+  }
+}
+
+fn cold_chain() -> Document {
   var draft = Draft()
   for name in ["Encoding", "Transport", "Security", "Identity", "Timestamps"] {
     draft.put_group(name.lower_ascii(), Group { name })
@@ -55,6 +73,42 @@ pub fn cold_chain() -> Document {
     (:receiver, :required, "alarms"),
   ])
   Document { title: "Cold Chain Profile", draft_title: "Sensor Report Exchange, draft 14", profile }
+}
+
+fn invoices() -> Document {
+  var draft = Draft()
+  for name in ["Syntax", "Delivery", "Party ID"] {
+    draft.put_group(name.lower_ascii(), Group { name })
+  }
+
+  draft.put_group("extras", Group { name: "Extras", is_essential: false })
+  fill(edit draft, "syntax", [
+    ("ubl", "UBL", "XML, as public buyers like it.", []),
+    ("cii", "CII", "XML, as industry likes it.", []),
+    ("pdf", "Hybrid PDF", "A page with data inside.", ["cii"]),
+    ("edifact", "EDIFACT", "What the wholesalers run.", []),
+  ])
+  fill(edit draft, "party id", [
+    ("tax", "Tax number", "Sole traders may lack one.", []),
+    ("location", "Location code", "Bought from a registry.", []),
+  ])
+  fill(edit draft, "delivery", [
+    ("email", "Email", "As an attachment.", ["pdf"]),
+    ("network", "Access point", "Through a shared network.", ["ubl", "tax"]),
+    ("direct", "Direct link", "Set up for each partner.", ["location"]),
+  ])
+  fill(edit draft, "extras", [
+    ("receipts", "Receipts", "Proof that an invoice arrived.", []),
+    ("disputes", "Disputes", "Query one line of an invoice.", ["receipts", "ubl"]),
+    ("reverse", "Reverse charge", "The buyer accounts for tax.", ["tax"]),
+  ])
+
+  profile = decided(draft, [(:receiver, :required, "reverse")])
+  Document {
+    title: "Building Trades Profile",
+    draft_title: "Open Invoice Exchange, draft 6",
+    profile,
+  }
 }
 
 fn fill(edit draft: Draft, group: Str, entries: [Entry]) {

@@ -11,7 +11,7 @@ import ./rules/remedies { Remedy }
 import ./rules/ripple { casualties, objection, ripple }
 import ./rules/verdict { judge }
 import ./rules/wording { file_name }
-import ./samples
+import ./samples { Starter }
 
 pub table Screen | title: Str {
   profile        | "Profile"
@@ -24,12 +24,15 @@ pub var screen = Screen.profile
 var history = History<Document>.new(max_steps: 200)
 
 // Undo mustn't erase what another tab has done.
-live saved = storage.slot("document", samples.cold_chain(), on.outside_change: @history.clear())
+live saved =
+  storage.slot("document", Starter.cold_chain.document(), on.outside_change: @history.clear())
 
 pub live document = @saved.value
 pub live profile = @document.profile
 pub live draft = @profile.standard.draft
 pub live verdict = judge(@profile)
+pub live has_essentials = not @draft.essential_groups().is_empty()
+pub live is_unreadable = @saved.is_unreadable
 pub live can_undo = @history.can_undo()
 pub live can_redo = @history.can_redo()
 

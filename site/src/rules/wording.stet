@@ -30,6 +30,8 @@ pub fn conformance_clause(draft: Draft) -> Text {
 
 pub fn assurance(draft: Draft, verdict: Verdict) -> Text {
   match verdict {
+    :sound(_) if draft.essential_groups().is_empty() =>
+      "No group is essential yet, so nothing has been checked."
     :sound(_) => "Every conforming sender can talk to every conforming receiver."
     :unbuildable(role) => "No {role.name} can conform to this profile as it stands."
     :leaky(gaps) => {

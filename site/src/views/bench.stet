@@ -21,20 +21,31 @@ pub fn show_gap(group: GroupId) {
   Window.scroll_into_view("bench")
 }
 
-// The plugs are drawn in one place for every verdict, so that they slide when it changes.
 pub view Bench() {
   <aside id="bench" class="bench dark" aria-label="Can they talk?" tabindex="-1">
-    <Headline/>
-    if @gap is some(gap) { <GapPicker current={gap.group}/> }
-    if @pair is some(pair) {
-      <Plugs draft={workspace.draft} pair={pair} description={describe(pair)}/>
-    }
-    match workspace.verdict {
-      :leaky(_) => if @gap is some(gap) { <GapFinding gap={gap}/> }
-      :sound(_) => <SoundFinding/>
-      :unbuildable(role) => <UnbuildableFinding role={role}/>
+    if workspace.has_essentials {
+      <Evidence/>
+    } else {
+      <h2>"There’s nothing to check yet"</h2>
+      <p class="finding">
+        "Add an essential group under Draft standard, and the plugs will appear."
+      </p>
     }
   </aside>
+}
+
+// The plugs are drawn in one place for every verdict, so that they slide when it changes.
+view Evidence() {
+  <Headline/>
+  if @gap is some(gap) { <GapPicker current={gap.group}/> }
+  if @pair is some(pair) {
+    <Plugs draft={workspace.draft} pair={pair} description={describe(pair)}/>
+  }
+  match workspace.verdict {
+    :leaky(_) => if @gap is some(gap) { <GapFinding gap={gap}/> }
+    :sound(_) => <SoundFinding/>
+    :unbuildable(role) => <UnbuildableFinding role={role}/>
+  }
 }
 
 view Headline() {

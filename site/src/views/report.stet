@@ -5,6 +5,8 @@ import ../rules/wording { assurance }
 import ../workspace
 
 pub view Report(title: Str, buttons: view(), children: view()) {
+  live is_assured = workspace.has_essentials and workspace.verdict is :sound(_)
+
   <article class="sheet">
     <header>
       <h2>{title}</h2>
@@ -16,11 +18,7 @@ pub view Report(title: Str, buttons: view(), children: view()) {
         <button on.click={Window.print()}><Icon name={icons.printer}/>"Print"</button>
       </div>
     </header>
-    <p
-      class="assurance alert"
-      class.success={workspace.verdict is :sound(_)}
-      class.warning={workspace.verdict is not :sound(_)}
-    >
+    <p class="assurance alert" class.success={@is_assured} class.warning={not @is_assured}>
       {assurance(workspace.draft, workspace.verdict)}
     </p>
     children()

@@ -1,0 +1,50 @@
+// Saving the open document to a file, and putting another in its place.
+import json
+import widgets/dialog
+import widgets/toasts
+import ./rules/document { Document }
+import ./samples { Starter }
+import ./workspace
+
+pub fn save_to_file() {
+  workspace.download(json.pretty(json.encode(workspace.document)), "json")
+}
+
+pub action open_file(file: File) {
+  queue if running
+
+  text = await Files.read_text(file) else {
+    toasts.show("That file isn’t a profile, or even text.", kind: :error)
+    return
+  }
+
+  document = json.decode<Document>(text) catch problem {
+    toasts.show("That file isn’t a profile: {problem}", kind: :error, duration: 0s)
+    return
+  }
+
+  await replace_with(document)
+}
+
+pub action start_from(starter: Starter) {
+  skip if running
+
+  await replace_with(starter.document())
+}
+
+// The browser keeps one document, and Undo doesn't outlast a reload, so this asks before any work
+// goes.
+fn replace_with(next: Document) {
+  is_untouched = Starter.all.any(starter => starter.document() == workspace.document)
+  if not is_untouched and next != workspace.document {
+    question = "Replace {workspace.document.title}?"
+    detail =
+      "This browser keeps one profile at a time. To keep this one too, save it to a file first."
+    if not await dialog.confirm(question, detail: detail, accept: "Replace", is_destructive: true) {
+      return
+    }
+  }
+
+  workspace.commit(next)
+  workspace.show(if workspace.draft.features.is_empty() { :draft } else { :profile })
+}

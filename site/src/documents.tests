@@ -1,0 +1,63 @@
+import test_tabs { BrowserTab, css, open_blank_tab, open_tab, role, wait }
+import ./helpers { status }
+
+with test_tabs
+
+fn choose_file(tab: BrowserTab, text: Str) {
+  tab.add_file("profile.json", "application/json", text.bytes)
+  tab.type(css("input[type=file]"), "profile.json")
+  wait(1s)
+}
+
+test "a saved file opens in another browser" {
+  tab = open_tab("/")
+  tab.click("CoAP: required for senders")
+  tab.click("Save to a file")
+  colleague = open_tab("/", browser: "colleague")
+  choose_file(colleague, tab.downloads()[0].text())
+  expect status(colleague, "CBOR for senders") == "Required"
+}
+
+test "a file that isn't a profile, or contradicts itself, changes nothing" {
+  tab = open_tab("/")
+  sample = json.encode(Starter.cold_chain.document())
+  choose_file(tab, sample.replace(`"feature":"xml"`, `"feature":"tls"`))
+  expect tab.has_text(css(".toast"), "contradict each other")
+  choose_file(tab, "Dear committee,")
+  expect tab.count(css(".toast")) == 2 and tab.is_disabled("Undo")
+}
+
+test "starting afresh asks only if there's work to lose" {
+  tab = open_tab("/")
+  tab.click("New")
+  tab.click("Sample: invoices")
+  expect tab.texts(css("h1")) == ["Building Trades Profile"]
+  expect tab.texts(css(".gaps button")) == ["Syntax", "Delivery", "Party ID"]
+
+  tab.click("Email: forbidden for senders")
+  tab.click("New")
+  tab.click("Blank draft")
+  tab.click("Cancel")
+  expect status(tab, "Email for senders") == "Forbidden"
+}
+
+test "a blank draft has something to say on every screen, and promises nothing" {
+  tab = open_tab("/")
+  tab.click("New")
+  tab.click("Blank draft")
+  expect tab.has_text(css(".empty"), "There are no groups yet.")
+  tab.click(role(:tab, "Profile"))
+  expect tab.texts(css(".bench h2")) == ["There’s nothing to check yet"]
+  for screen in ["Requirements", "Checklist"] {
+    tab.click(role(:tab, screen))
+    expect tab.texts(css(".assurance"))
+      == ["No group is essential yet, so nothing has been checked."]
+  }
+}
+
+test "if what was saved can't be read, the page says that it's showing the sample" {
+  tab = open_blank_tab()
+  tab.store(:local, "document", "damaged")
+  tab.visit("/")
+  expect tab.has_text(role(:alert), "couldn’t be read")
+}
