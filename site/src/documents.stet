@@ -35,8 +35,8 @@ pub action start_from(starter: Starter) {
 // The browser keeps one document, and Undo doesn't outlast a reload, so this asks before any work
 // goes.
 fn replace_with(next: Document) {
-  is_untouched = Starter.all.any(starter => starter.document() == workspace.document)
-  if not is_untouched and next != workspace.document {
+  is_untouched = Starter.all.any(starter => starter.document().is_same_as(workspace.document))
+  if not is_untouched and not next.is_same_as(workspace.document) {
     question = "Replace {workspace.document.title}?"
     detail =
       "This browser keeps one profile at a time. To keep this one too, save it to a file first."

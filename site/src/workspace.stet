@@ -40,7 +40,7 @@ pub fn show(next: Screen) { @screen = next }
 
 // Every change comes through here, and is one step for Undo.
 pub fn commit(next: Document) {
-  if next == @document { return }
+  if next.is_same_as(@document) { return }
   @history.record(copy @document)
   @saved.set(next)
 }

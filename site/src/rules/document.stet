@@ -28,3 +28,8 @@ pub fn Document.set_tick(edit self, tick: Tick, is_ticked: Bool) {
   @ticks.retain(other => other != tick)
   if is_ticked { @ticks.push(tick) }
 }
+
+// `==` ignores the order of a Map, but the order of the features gives them their clause numbers.
+pub fn Document.is_same_as(self, other: Document) -> Bool {
+  self == other and @profile.standard.draft.in_order() == other.profile.standard.draft.in_order()
+}

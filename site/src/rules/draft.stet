@@ -36,16 +36,27 @@ pub Draft is Json
 
 pub type Refusal = unknown_group | unknown_need | group_is_full
 
+pub fn Refusal.sentence(self) -> Text {
+  match self {
+    :unknown_group => "Its group has been deleted."
+    :unknown_need => "Something that it needs has been deleted."
+    :group_is_full => "A group holds at most {max_group_size} features."
+  }
+}
+
 pub fn Draft.new() -> Draft { Draft { groups: Map(), features: Map() } }
 
 pub fn Draft.essential_groups(self) -> List<GroupId> {
   @groups.keys().filter(id => @groups.get(id) is some(group) and group.is_essential)
 }
 
-// Returns a group's features, in the order that they were added.
+// Returns a group's features, in order.
 pub fn Draft.members(self, group: Str) -> List<FeatureId> {
   @features.keys().filter(id => @is_in(id, group))
 }
+
+// Returns every feature, group by group.
+pub fn Draft.in_order(self) -> List<FeatureId> { @groups.keys().flat_map(group => @members(group)) }
 
 pub fn Draft.is_in(self, id: Str, group: Str) -> Bool {
   @features.get(id) is some(feature) and feature.group == group
@@ -76,6 +87,21 @@ pub fn Draft.put_feature(edit self, id: Str, feature: Feature) {
   if not feature.needs.all(need => @features.has(need)) { fail Refusal.unknown_need }
   size = @features.values().count(other => other.group == feature.group)
   if size >= max_group_size and not @is_in(id, feature.group) { fail Refusal.group_is_full }
+  @features[id] = feature
+}
+
+// Puts a feature in a group, ahead of `before`, or last if that's none.
+pub fn Draft.move_feature(edit self, id: Str, group: Str, before: FeatureId?) {
+  @put_feature(id, Feature { ..@features[id], group })
+  others = @members(group).filter(other => other != id)
+  place = others.find_where(other => other == before) else others.size
+  @send_to_end(id)
+  for other in others[place..] { @send_to_end(other) }
+}
+
+fn Draft.send_to_end(edit self, id: Str) {
+  feature = copy @features[id]
+  @features.retain((other, _) => other != id)
   @features[id] = feature
 }
 

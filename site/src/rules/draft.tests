@@ -34,3 +34,13 @@ test "removing a group removes its features, and every need for them" {
   expect draft.features.keys() == ["http", "coap", "alarms"]
   expect draft.features["coap"].needs == [] and draft.features["alarms"].needs == ["coap"]
 }
+
+test "a feature moves within its group or to another, and its clause follows" {
+  var draft = small_draft()
+  draft.move_feature("cbor", "encoding", "json")
+  expect draft.members("encoding") == ["cbor", "json"]
+  draft.move_feature("cbor", "transport", "coap")
+  draft.move_feature("json", "transport", none)
+  expect draft.members("transport") == ["http", "cbor", "coap", "json"]
+  expect draft.clause("json") == "§2.4"
+}

@@ -18,8 +18,7 @@ pub data Requirement {
 pub Requirement is fields.Fields
 
 pub fn requirements(profile: Profile) -> List<Requirement> {
-  draft = profile.standard.draft
-  draft.groups.keys().flat_map(group => draft.members(group)).map(id => requirement(profile, id))
+  profile.standard.draft.in_order().map(id => requirement(profile, id))
 }
 
 fn requirement(profile: Profile, id: FeatureId) -> Requirement {

@@ -117,5 +117,5 @@ fn describe(pair: Pair) -> Text {
 }
 
 fn contents(product: Product) -> Text {
-  listing(workspace.draft.names(workspace.draft.features.keys().filter(id => product.has(id))))
+  listing(workspace.draft.names(workspace.draft.in_order().filter(id => product.has(id))))
 }

@@ -1,6 +1,8 @@
 // The screen where a working group enters its own draft standard.
 import icons { Icon }
 import page
+import extra/sortable
+import widgets/toasts
 import ../rules/draft { Feature, FeatureId, Group, GroupId, max_group_size }
 import ../rules/wording { listing }
 import ../workspace
@@ -9,10 +11,29 @@ import ./group_form { GroupForm }
 import ./title_form { TitleForm }
 
 type Form = titles | group(GroupId, Group) | feature(FeatureId, Feature)
+data Line { id: FeatureId, feature: Feature }
 
 var form: Form? = none
 
+fn move_feature(move: sortable.Move<FeatureId>) {
+  var draft = copy workspace.draft
+  group = draft.groups.keys()[move.to.list]
+  draft.move_feature(move.id, group, move.before) catch refusal {
+    toasts.show(refusal.sentence(), kind: :warning)
+    return
+  }
+
+  workspace.redraft(draft)
+}
+
 pub view DraftBoard() {
+  live lists = workspace.draft.groups.keys().map(group => {
+    workspace.draft.members(group).map(id => Line { id, feature: workspace.draft.features[id] })
+  })
+
+  live board =
+    sortable.board(@lists, line => line.id, line => line.feature.name, on.move: move_feature(value))
+
   <div class="intro">
     <p class="muted">
       "List what the draft standard offers. Put alternatives in one group, and say what each one needs."
@@ -28,7 +49,14 @@ pub view DraftBoard() {
     <p class="empty">"There are no groups yet. Encoding and Transport are often the first two."</p>
   }
   <div class="board" tabindex="-1">
-    for id, group in workspace.draft.groups key id { <GroupColumn id={id} group={group}/> }
+    for index, id in workspace.draft.groups.keys() key id {
+      group = workspace.draft.groups[id]
+      <GroupColumn id={id} group={group}>
+        <sortable.Column board={@board} index={index} label="Features of {group.name}">
+          view row(line) { <FeatureLine id={line.id} feature={line.feature}/> }
+        </sortable.Column>
+      </GroupColumn>
+    }
   </div>
   match @form {
     some(:titles) => <TitleForm on.close={@form = none}/>
@@ -38,9 +66,7 @@ pub view DraftBoard() {
   }
 }
 
-view GroupColumn(id: GroupId, group: Group) {
-  live members = workspace.draft.members(id)
-
+view GroupColumn(id: GroupId, group: Group, children: view()) {
   <section class="sheet" aria-label={group.name}>
     <header>
       <h2>{group.name}</h2>
@@ -49,10 +75,8 @@ view GroupColumn(id: GroupId, group: Group) {
       </span>
       <EditButton label="Edit group {group.name}" on.click={@form = :group(id, group)}/>
     </header>
-    for member in @members {
-      <FeatureLine id={member} feature={workspace.draft.features[member]}/>
-    }
-    if @members.size < max_group_size {
+    children()
+    if workspace.draft.members(id).size < max_group_size {
       <button
         class="ghost add"
         aria-label="Add feature to {group.name}"

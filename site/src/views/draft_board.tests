@@ -108,3 +108,17 @@ test "the titles can be changed, but not left blank" {
   tab.click("Save")
   expect tab.texts(css("h1")) == ["Vaccines"] and tab.is_visible("A profile of SRE 15")
 }
+
+test "a feature can be moved down its group, and on to the next" {
+  tab = open_draft()
+  handle = css("[aria-label=Encoding] li:first-child button:not(.pencil)")
+  tab.press_in(handle, "space")
+  for name in ["down", "space"] { tab.press(name) }
+  expect tab.texts(css("[aria-label=Encoding] strong")) == ["CBOR", "JSON", "XML", "EXI"]
+
+  tab.press_in(handle, "space")
+  for name in ["right", "space"] { tab.press(name) }
+  tab.reload()
+  expect tab.texts(css("[aria-label=Transport] h3"))
+    == ["CBOR", "HTTPS", "MQTT", "CoAP", "WebSocket"]
+}

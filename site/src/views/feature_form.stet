@@ -2,7 +2,7 @@ import text_search
 import unicode
 import widgets/combobox { MultiSelect, Option }
 import widgets/toasts
-import ../rules/draft { Feature, FeatureId, Refusal, max_group_size }
+import ../rules/draft { Feature, FeatureId }
 import ../rules/naming { name_problem }
 import ../workspace
 import ./form_dialog { FormDialog }
@@ -25,7 +25,7 @@ pub view FeatureForm(id: FeatureId, start: Feature, on.close) {
       name: unicode.trim(@feature.name),
       needs,
     }) catch refusal {
-      @problem = explain(refusal)
+      @problem = refusal.sentence()
       return
     }
 
@@ -71,12 +71,4 @@ view NeedsField(edit needs: List<FeatureId>, candidates: [FeatureId]) {
     />
     <small class="muted">"A product can’t have this feature without all of those."</small>
   </div>
-}
-
-fn explain(refusal: Refusal) -> Text {
-  match refusal {
-    :unknown_group => "Its group has been deleted."
-    :unknown_need => "Something that it needs has been deleted."
-    :group_is_full => "A group holds at most {max_group_size} features."
-  }
 }
