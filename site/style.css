@@ -51,9 +51,6 @@ h2 { margin: 0; font-family: var(--font-heading); font-size: 1.25rem; }
 
 .toolbar { display: flex; flex-wrap: wrap; align-items: center; }
 
-/* On the right, toasts would cover the plugs. */
-.toasts { --toasts-inset: auto auto 1rem 1rem; }
-
 .keyword {
   display: inline-block;
   padding: 0.1rem 0.45rem;

@@ -1,3 +1,4 @@
+import site
 import widgets/dialog
 import widgets/shortcuts { Command }
 import widgets/tabs
@@ -9,6 +10,9 @@ import ./views/editor { Editor }
 import ./views/requirements_table { RequirementsTable }
 import ./views/toolbar { Toolbar }
 import ./workspace { Screen }
+
+// The built site works in any folder.
+const config = site.Config { base: "./" }
 
 type Shortcut = undo | redo
 

@@ -4,6 +4,7 @@
   padding-block: 1.1rem;
   border-radius: 0.8rem;
   outline: none;
+  print-color-adjust: exact;
   background: radial-gradient(#ffffff12 1px, transparent 1px) 0 0 / 18px 18px, var(--bench);
   color: #e6ebf3;
   overflow-wrap: anywhere;
@@ -21,6 +22,15 @@ h2 :global(svg) { flex: none; color: #ff9c92; }
 
 .finding { margin: 0.6rem 1.25rem 0; }
 .finding b { color: var(--plug); }
+.next { --gap: 0.5rem; margin: 1rem 1.25rem 0; }
+.next button { background: #9af0bd; color: var(--bench); }
+.next button:hover { background: #c2f7d7; }
+
+/* On a phone, the cables are cropped to keep the labels legible. */
+@media (width < 32rem) {
+  .bench { overflow: hidden; }
+  .bench :global(.plugs) { width: 118%; max-width: none; margin-inline: -9%; }
+}
 
 @media (width >= 62rem) {
   .bench { position: sticky; top: 1rem; max-height: calc(100dvh - 2rem); overflow-y: auto; }

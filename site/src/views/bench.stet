@@ -93,6 +93,10 @@ view SoundFinding() {
     "Whichever options their makers pick, a sender and a receiver share a feature in every "
     "essential group. These two have nothing to spare, and they still fit."
   </p>
+  <div class="next row">
+    <button on.click={workspace.show(:requirements)}>"See the requirements"</button>
+    <button on.click={workspace.show(:checklist)}>"See the checklist"</button>
+  </div>
 }
 
 view UnbuildableFinding(role: Role) {

@@ -9,9 +9,26 @@ pub view Editor() {
     <div class="groups">
       <p class="muted">
         "Mark each feature for senders and for receivers, until the plugs fit. A conforming "
-        "product may pick any of the options, as long as it has something from each essential group."
+        "product may pick any of the options, as long as it has something from each essential group. "
+        "A dashed status follows from one of your other decisions."
       </p>
+      if workspace.has_essentials { <Tally/> }
       for id, group in workspace.draft.groups key id { <GroupCard id={id} group={group}/> }
     </div>
+  </div>
+}
+
+// Keeps the verdict in sight on a phone, where the plugs scroll away, and tells it to a screen
+// reader.
+view Tally() {
+  <div class="tally dark">
+    <span role="status">
+      match workspace.verdict {
+        :leaky(gaps) => "{gaps.size.with_noun("gap", "gaps")} left"
+        :sound(_) => "No gaps left"
+        :unbuildable(role) => "No {role.name} can conform"
+      }
+    </span>
+    <button class="link" on.click={Window.scroll_into_view("bench")}>"Show the plugs"</button>
   </div>
 }

@@ -1,0 +1,32 @@
+import test_tabs { css, open_tab, role }
+
+with test_tabs
+
+test "every screen fits a phone, and the count of gaps stays in sight" {
+  tab = open_tab("/")
+  tab.resize(360, 740)
+  tab.click("Shared keys: required for senders")
+  expect tab.texts(css(".tally span")) == ["4 gaps left"]
+  tab.click("Shared keys: required for receivers")
+  expect tab.texts(css(".tally span")) == ["3 gaps left"]
+  expect 0.0 <= tab.bounding_box(css(".tally")).y < 20.0
+  for screen in Screen.all {
+    tab.click(role(:tab, screen.title))
+    expect not tab.overflows_horizontally(css("html"))
+  }
+}
+
+test "a finished profile leads on to its checklist" {
+  tab = open_tab("/")
+  for name in ["MQTT", "Signed readings"] { tab.click("{name}: required for senders") }
+  tab.click("Signed readings: required for receivers")
+  tab.click("See the checklist")
+  expect tab.is_visible("Checklist for implementers")
+}
+
+test "no screen panics under random use" {
+  set_time_limit(120s)
+  tab = open_tab("/")
+  tab.click(role(:tab, each("Profile", "Requirements", "Checklist", "Draft standard")))
+  tab.run_random_steps(40)
+}
