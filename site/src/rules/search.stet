@@ -104,27 +104,31 @@ fn next_to_part(profile: Profile, group: GroupId, pair: Pair) -> FeatureId? {
 // Strips both products of all that they can do without, short of parting them in another group.
 // That leaves a pair that's small enough to draw, with as few faults as the search gave it.
 pub fn trimmed(profile: Profile, pair: Pair) -> Pair {
-  proved require both_conform(profile, pair)
-  claim both_conform(profile, result)
-  claim is_within(result.sender, pair.sender) and is_within(result.receiver, pair.receiver)
+  claim if both_conform(profile, pair) { both_conform(profile, result) }
+  claim every group: GroupId {
+    if fails_in(profile, group, pair) { fails_in(profile, group, result) }
+  }
 
   draft = profile.standard.draft
   joined = draft.essential_groups().filter(group => pair.meets_in(draft, group))
   var lean = pair
-  for id in draft.features.keys().reversed() {
-    invariant both_conform(profile, lean)
+  for id in draft.in_order().reversed() {
+    invariant if both_conform(profile, pair) { both_conform(profile, lean) }
     invariant is_within(lean.sender, pair.sender) and is_within(lean.receiver, pair.receiver)
 
-    if give_up(profile, :sender, lean.sender, id) is some(sender) {
-      leaner = Pair { ..lean, sender }
-      if joined.all(group => leaner.meets_in(draft, group)) { lean = leaner }
-    }
-
-    if give_up(profile, :receiver, lean.receiver, id) is some(receiver) {
-      leaner = Pair { ..lean, receiver }
-      if joined.all(group => leaner.meets_in(draft, group)) { lean = leaner }
-    }
+    fewer_pins = Pair { ..lean, sender: without(profile.standard, lean.sender, id) }
+    if still_serves(profile, fewer_pins, joined) { lean = fewer_pins }
+    fewer_sockets = Pair { ..lean, receiver: without(profile.standard, lean.receiver, id) }
+    if still_serves(profile, fewer_sockets, joined) { lean = fewer_sockets }
   }
 
   lean
+}
+
+fn still_serves(profile: Profile, pair: Pair, joined: [GroupId]) -> Bool {
+  claim if result { both_conform(profile, pair) }
+
+  joined.all(group => pair.meets_in(profile.standard.draft, group))
+    and is_conforming(profile, :sender, pair.sender)
+    and is_conforming(profile, :receiver, pair.receiver)
 }

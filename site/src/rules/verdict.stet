@@ -2,7 +2,7 @@
 import ./draft { GroupId }
 import ./product { Product, conforms }
 import ./profile { Profile, Role }
-import ./search { Pair, both_conform, fails_in, fullest_conforming, pull_apart, trimmed }
+import ./search { Pair, both_conform, fails_in, fullest_conforming, pull_apart }
 
 // Two conforming products that share nothing in an essential group.
 pub data Gap { key group: GroupId, pair: Pair }
@@ -35,7 +35,7 @@ pub fn judge(profile: Profile) -> Verdict {
   sender = fullest_conforming(profile, :sender) else return :unbuildable(:sender)
   receiver = fullest_conforming(profile, :receiver) else return :unbuildable(:receiver)
   gaps = find_gaps(profile, profile.standard.draft.essential_groups())
-  if gaps.is_empty() { :sound(trimmed(profile, Pair { sender, receiver })) } else { :leaky(gaps) }
+  if gaps.is_empty() { :sound(Pair { sender, receiver }) } else { :leaky(gaps) }
 }
 
 spec fn is_real(profile: Profile, gap: Gap) -> Bool {
@@ -54,9 +54,7 @@ fn find_gaps(profile: Profile, groups: [GroupId]) -> List<Gap> {
 
   var gaps = List<Gap>()
   for group in groups {
-    found = failing_pair(profile, group) else continue
-    pair = trimmed(profile, found)
-    prove fails_in(profile, group, pair)
+    pair = failing_pair(profile, group) else continue
     gaps.push(Gap { group, pair })
   }
 

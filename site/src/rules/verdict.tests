@@ -1,6 +1,7 @@
 import ./draft { Draft, Group }
 import ./fixtures { add, small_profile }
 import ./profile { Decision, Status }
+import ./search { trimmed }
 import ./standard { Standard }
 
 fn pair_of(sender: List<Text>, receiver: List<Text>) -> Pair {
@@ -14,15 +15,18 @@ fn open_groups(profile: Profile) -> List<GroupId> {
 
 expect open_groups(small_profile([])) == ["encoding", "transport"]
 
-test "a failing pair is as bare as it can be, and meets wherever else it can" {
+test "a trimmed pair is as bare as it can be, and meets wherever else it can" {
   profile = small_profile([(:sender, :required, "http"), (:receiver, :required, "http")])
   pair = pair_of(["http", "cbor"], ["http", "json"])
-  expect judge(profile) == :leaky([Gap { group: "encoding", pair }])
+  :leaky(gaps) = judge(profile) else panic("there should be a gap")
+  expect gaps.map(gap => gap.group) == ["encoding"]
+  expect trimmed(profile, gaps[0].pair) == pair
 }
 
 test "a group can be safe with nothing in it required, through what another group needs" {
   profile = small_profile([(:sender, :forbidden, "http"), (:receiver, :forbidden, "http")])
-  expect judge(profile) == :sound(pair_of(["coap", "cbor"], ["coap", "cbor"]))
+  :sound(example) = judge(profile) else panic("there should be no gap")
+  expect trimmed(profile, example) == pair_of(["coap", "cbor"], ["coap", "cbor"])
 }
 
 test "a receiver that takes everything closes the gap by itself" {

@@ -3,7 +3,7 @@ import icons { Icon }
 import ../rules/draft { GroupId }
 import ../rules/product { Product, bare_group, fullest }
 import ../rules/profile { Role }
-import ../rules/search { Pair }
+import ../rules/search { Pair, trimmed }
 import ../rules/verdict { Gap }
 import ../rules/wording { listing }
 import ../workspace
@@ -14,7 +14,8 @@ var chosen_group: GroupId? = none
 
 live gaps: List<Gap> = if workspace.verdict is :leaky(found) { found } else { [] }
 live gap: Gap? = @gaps.get(@gaps.find_where(it => it.group == @chosen_group) else 0)
-live pair: Pair? = if workspace.verdict is :sound(example) { example } else { @gap?.pair }
+live evidence: Pair? = if workspace.verdict is :sound(example) { example } else { @gap?.pair }
+live pair: Pair? = if @evidence is some(full) { trimmed(workspace.profile, full) } else { none }
 
 pub fn show_gap(group: GroupId) {
   @chosen_group = group
@@ -42,7 +43,9 @@ view Evidence() {
     <Plugs draft={workspace.draft} pair={pair} description={describe(pair)}/>
   }
   match workspace.verdict {
-    :leaky(_) => if @gap is some(gap) { <GapFinding gap={gap}/> }
+    :leaky(_) => if @gap is some(gap) and @pair is some(pair) {
+      <GapFinding group={gap.group} pair={pair}/>
+    }
     :sound(_) => <SoundFinding/>
     :unbuildable(role) => <UnbuildableFinding role={role}/>
   }
@@ -77,15 +80,15 @@ view GapPicker(current: GroupId) {
   </div>
 }
 
-view GapFinding(gap: Gap) {
+view GapFinding(group: GroupId, pair: Pair) {
   <p class="finding">
-    "In {workspace.draft.groups[gap.group].name}, the sender has only "
-    <b class="role-sender">{listed_in(gap.group, gap.pair.sender)}</b>
+    "In {workspace.draft.groups[group].name}, the sender has only "
+    <b class="role-sender">{listed_in(group, pair.sender)}</b>
     " and the receiver has only "
-    <b class="role-receiver">{listed_in(gap.group, gap.pair.receiver)}</b>
+    <b class="role-receiver">{listed_in(group, pair.receiver)}</b>
     "."
   </p>
-  <RemedyList group={gap.group}/>
+  <RemedyList group={group}/>
 }
 
 view SoundFinding() {

@@ -53,3 +53,12 @@ test "forbidding a whole group shows no pair, and calls no group safe" {
   expect tab.count(css(".plugs")) == 0
   expect tab.texts(css(".group .badge")) == ["Not essential"]
 }
+
+test "the sentence under the plugs is about the pair that's drawn" {
+  tab = open_tab("/")
+  tab.click("Has a gap: show Identity")
+  expect tab.texts(css(".pin.misfit text")) == ["Bearer tokens"]
+  expect tab.texts(css(".socket.misfit text")) == ["Certificates"]
+  expect tab.texts(css(".finding"))
+    == ["In Identity, the sender has only Bearer tokens and the receiver has only Certificates."]
+}
