@@ -8,14 +8,27 @@ pub data Contact { pin: FeatureId? = none, socket: FeatureId? = none }
 // `first_row` counts the contacts in the bands above.
 pub data Band { key group: GroupId, first_row: Int, is_broken: Bool, contacts: List<Contact> }
 
+const rows_in_sight = 10
+
 pub fn bands(draft: Draft, pair: Pair) -> List<Band> {
-  var found = List<Band>(), first_row = 0
+  var found = List<Band>()
   for id, group in draft.groups {
     is_broken = group.is_essential and not pair.meets_in(draft, id)
     contacts = wire(draft.members(id), pair, is_broken)
-    if contacts.is_empty() { continue }
-    found.push(Band { group: id, first_row, is_broken, contacts })
-    first_row += contacts.size
+    if not contacts.is_empty() {
+      found.push(Band { group: id, first_row: 0, is_broken, contacts })
+    }
+  }
+
+  // Tall plugs scroll, so their broken bands go at the top, where they'll be seen.
+  if found.sum(band => band.contacts.size) > rows_in_sight {
+    found.sort_by(band => not band.is_broken)
+  }
+
+  var row = 0
+  for edit band in found {
+    band.first_row = row
+    row += band.contacts.size
   }
 
   found

@@ -20,6 +20,7 @@ h2 :global(svg) { flex: none; color: #ff9c92; }
 .gaps button:hover { background: #ff9c9226; }
 .gaps button[aria-pressed="true"] { border-color: #ff9c92; background: #b3261e; color: white; }
 
+.frame { max-height: max(24rem, 50dvh); overflow: hidden auto; }
 .finding { margin: 0.6rem 1.25rem 0; }
 .finding b { color: var(--plug); }
 .next { --gap: 0.5rem; margin: 1rem 1.25rem 0; }
@@ -28,7 +29,6 @@ h2 :global(svg) { flex: none; color: #ff9c92; }
 
 /* On a phone, the cables are cropped to keep the labels legible. */
 @media (width < 32rem) {
-  .bench { overflow: hidden; }
   .bench :global(.plugs) { width: 118%; max-width: none; margin-inline: -9%; }
 }
 

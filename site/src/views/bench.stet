@@ -40,7 +40,9 @@ view Evidence() {
   <Headline/>
   if @gap is some(gap) { <GapPicker current={gap.group}/> }
   if @pair is some(pair) {
-    <Plugs draft={workspace.draft} pair={pair} description={describe(pair)}/>
+    <div class="frame">
+      <Plugs draft={workspace.draft} pair={pair} description={describe(pair)}/>
+    </div>
   }
   match workspace.verdict {
     :leaky(_) => if @gap is some(gap) and @pair is some(pair) {

@@ -62,3 +62,16 @@ test "the sentence under the plugs is about the pair that's drawn" {
   expect tab.texts(css(".finding"))
     == ["In Identity, the sender has only Bearer tokens and the receiver has only Certificates."]
 }
+
+test "a long name stays inside its plug" {
+  tab = open_tab("/")
+  tab.click("Draft standard")
+  tab.click("Edit CBOR")
+  tab.type("Name", "CONCISE BINARY OBJECT REPRESENTATION 2.0")
+  tab.click("Save")
+  tab.click("Profile")
+  band = tab.bounding_box(css(".band.broken"))
+  name = tab.bounding_box(css(".pin.misfit text"))
+  body = tab.bounding_box(css(".role-sender .body"))
+  expect band.x + band.width < name.x and name.x + name.width < body.x + body.width
+}

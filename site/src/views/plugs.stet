@@ -2,6 +2,7 @@
 import ../rules/draft { Draft, FeatureId }
 import ../rules/search { Pair }
 import ../rules/wiring { Band, Contact, bands }
+import ./label { Label }
 import ./shapes { outline }
 
 const row_pitch = 30
@@ -64,9 +65,14 @@ view Stripe(band: Band, left: Int, width: Int) {
 
 view Pins(draft: Draft, band: Band) {
   <Stripe band={band} left={7 - sender_width} width={sender_width - 8}/>
-  <text class="band" class.broken={band.is_broken} x={14 - sender_width} y={middle(band, 0)}>
-    {shortened(draft.groups[band.group].name, 11)}
-  </text>
+  <Label
+    name={draft.groups[band.group].name}
+    room={76}
+    class="band"
+    class.broken={band.is_broken}
+    x={14 - sender_width}
+    y={middle(band, 0)}
+  />
   for row, contact in band.contacts key row {
     id = contact.pin else continue
     <g class="pin {fit(band, contact).name}" transform="translate(0 {middle(band, row)})">
@@ -74,7 +80,7 @@ view Pins(draft: Draft, band: Band) {
         <path d="M-1-2.5h22v5h-22z"/>
         <path class="head" d={outline(draft, id)} transform="translate(23 0)"/>
       </g>
-      <text x="-10">{shortened(draft.features[id].name, 15)}</text>
+      <Label name={draft.features[id].name} room={112} class="name" x="-8"/>
     </g>
   }
 }
@@ -86,7 +92,7 @@ view Sockets(draft: Draft, band: Band) {
     <g class="socket {fit(band, contact).name}" transform="translate(0 {middle(band, row)})">
       <path class="hole" d="M1-2.5h20v5h-20z"/>
       <path class="hole head" d={outline(draft, id)} transform="translate(23 0)"/>
-      <text x="42">{shortened(draft.features[id].name, 15)}</text>
+      <Label name={draft.features[id].name} room={112} class="name" x="42"/>
     </g>
   }
 }
@@ -98,20 +104,3 @@ fn fit(band: Band, contact: Contact) -> Fit {
 }
 
 fn middle(band: Band, row: Int) -> Int { (band.first_row + row) * row_pitch + row_pitch / 2 }
-
-// SVG doesn't cut text to fit. The end of a name is kept, since that's often its version.
-fn shortened(name: Str, limit: Int) -> Text {
-  count = name.char_count()
-  if count <= limit { return name }
-  var short = "", position = 0
-  for letter in name.chars {
-    if position == limit - 5 { short.add("…") }
-    if position < limit - 5 or position >= count - 4 { short.push_char(letter) }
-    position += 1
-  }
-
-  short
-}
-
-expect shortened("Données privées", 15) == "Données privées"
-expect shortened("Transport Layer Security 1.3", 15) == "Transport … 1.3"
