@@ -122,3 +122,14 @@ test "a feature can be moved down its group, and on to the next" {
   expect tab.texts(css("[aria-label=Transport] h3"))
     == ["CBOR", "HTTPS", "MQTT", "CoAP", "WebSocket"]
 }
+
+test "a need that's typed but not picked isn't silently lost" {
+  tab = open_draft()
+  tab.click("Edit Uptime")
+  tab.type("Needs", "Sundial")
+  tab.click("Save")
+  expect tab.is_visible("Pick “Sundial” from the list of needs, or clear it.")
+  add_need(tab, "Batches")
+  tab.click("Save")
+  expect tab.texts(css("[aria-label=Timestamps] small")) == ["needs Batches"]
+}

@@ -9,6 +9,7 @@ import ./form_dialog { FormDialog }
 
 pub view FeatureForm(id: FeatureId, start: Feature, on.close) {
   var feature = copy start
+  var search = ""
   var problem: Text? = none
   live exists = workspace.draft.features.has(id)
   live others = workspace.draft.features.keys().filter(other => other != id)
@@ -16,6 +17,10 @@ pub view FeatureForm(id: FeatureId, start: Feature, on.close) {
   fn save() {
     var draft = copy workspace.draft
     @problem = name_problem(@feature.name, draft.names(@others))
+    if not @search.is_blank() {
+      @problem = "Pick “{@search}” from the list of needs, or clear it."
+    }
+
     if @problem is not none { return }
 
     // A need that another tab has deleted is no longer shown, so it isn't saved.
@@ -51,12 +56,11 @@ pub view FeatureForm(id: FeatureId, start: Feature, on.close) {
   >
     <label>"Name" <input autofocus value={edit @feature.name}/></label>
     <label>"Note" <input value={edit @feature.note}/></label>
-    <NeedsField needs={edit @feature.needs} candidates={@others}/>
+    <NeedsField needs={edit @feature.needs} search={edit @search} candidates={@others}/>
   </FormDialog>
 }
 
-view NeedsField(edit needs: List<FeatureId>, candidates: [FeatureId]) {
-  var search = ""
+view NeedsField(edit needs: List<FeatureId>, edit search: Text, candidates: [FeatureId]) {
   live options =
     candidates.map(id => Option { value: id, label: workspace.draft.features[id].name })
 
