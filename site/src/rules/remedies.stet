@@ -19,9 +19,14 @@ pub fn Remedy.applied_to(self, profile: Profile) -> Profile {
 
 // Returns the remedies that work, starting with those that take away the fewest options.
 pub fn remedies(profile: Profile, group: GroupId) -> List<Remedy> {
-  candidates(profile, group)
-    .filter(remedy => is_cure(profile, remedy.applied_to(profile), group))
+  cures = candidates(profile, group).filter(it => is_cure(profile, it.applied_to(profile), group))
+  cures
+    .filter(remedy => not cures.any(other => other.is_part_of(remedy)))
     .sorted_by(remedy => -count_options(remedy.applied_to(profile)))
+}
+
+fn Remedy.is_part_of(self, whole: Remedy) -> Bool {
+  @status == whole.status and @features == whole.features and @roles.size < whole.roles.size
 }
 
 fn is_cure(before: Profile, after: Profile, group: GroupId) -> Bool {

@@ -7,18 +7,13 @@ fn titles(profile: Profile, group: GroupId) -> List<Text> {
 
 test "the remedy that leaves the most options comes first" {
   profile = small_profile([(:receiver, :required, "coap")])
-  expect titles(profile, "transport") == [
-    "Require HTTP for receivers",
-    "Forbid HTTP for senders",
-    "Require HTTP for both",
-    "Require COAP for senders",
-  ]
+  expect titles(profile, "transport")
+    == ["Require HTTP for receivers", "Forbid HTTP for senders", "Require COAP for senders"]
 }
 
 test "a remedy isn't offered if it would leave no sender with a transport" {
   profile = small_profile([(:sender, :forbidden, "http"), (:receiver, :required, "json")])
-  expect titles(profile, "encoding")
-    == ["Require JSON for senders", "Require CBOR for receivers", "Require CBOR for both"]
+  expect titles(profile, "encoding") == ["Require JSON for senders", "Require CBOR for receivers"]
 }
 
 test "a remedy closes its gap, opens no other, and overturns nothing" (

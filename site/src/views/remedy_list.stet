@@ -12,9 +12,7 @@ pub view RemedyList(group: GroupId) {
   <div class="remedies">
     <h3>"Ways to close this gap"</h3>
     if @found.is_empty() {
-      <p>
-        "None keeps all your decisions. Lift a ban, so that both sides may have the same feature."
-      </p>
+      <p>"No feature here is open to both sides. Lift a ban on one first."</p>
     }
     for rank, remedy in @found key rank {
       if rank < max_shown { <RemedyButton remedy={remedy}/> }
