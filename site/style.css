@@ -16,7 +16,6 @@ p { margin-block: 0; }
 h2 { margin: 0; font-family: var(--font-heading); font-size: 1.25rem; }
 
 .sheet {
-  --background: var(--card);
   border: 1px solid var(--border);
   border-radius: 0.8rem;
   background: var(--card);

@@ -29,7 +29,7 @@ label {
 }
 
 label > * { grid-area: auto; margin: 0; }
-strong { font-weight: 500; }
+strong { font-weight: 500; overflow-wrap: anywhere; }
 small { color: var(--muted-foreground); font-weight: 400; text-align: end; }
 .keyword { text-align: center; }
 .fault { color: var(--bad); font-weight: 600; }

@@ -3,9 +3,11 @@
 // Beyond this, squeezed letters get hard to read, and the name is shortened too.
 const max_squeeze_percent = 135
 
-pub view Label(name: Str, room: Int, ...text) {
-  live shown = shortened(name, room * max_squeeze_percent / 100)
-  live length: Int? = if guess_width(@shown) > room { room } else { none }
+// `percent` is the size of the type, compared with that of a feature's name.
+pub view Label(name: Str, room: Int, percent: Int = 100, ...text) {
+  live capacity = room * 100 / percent
+  live shown = shortened(name, @capacity * max_squeeze_percent / 100)
+  live length: Int? = if guess_width(@shown) > @capacity { room } else { none }
 
   <text textLength={@length} lengthAdjust="spacingAndGlyphs" ...>{@shown}</text>
 }

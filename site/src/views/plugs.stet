@@ -68,6 +68,7 @@ view Pins(draft: Draft, band: Band) {
   <Label
     name={draft.groups[band.group].name}
     room={76}
+    percent={80}
     class="band"
     class.broken={band.is_broken}
     x={14 - sender_width}

@@ -13,10 +13,10 @@ pub view RequirementsTable() {
   live rows = requirements(workspace.profile)
   live columns = [
     column("clause", "Clause", width: 90, cell_class: "card-top"),
-    column("feature", "Feature", cell_class: "card-top"),
+    column("feature", "Feature", cell_class: "card-top wrap"),
     column("group", "Group", filter: true, width: 140),
-    column("sender", "Sender", options: keywords, width: 250, cell_class: "wrap"),
-    column("receiver", "Receiver", options: keywords, width: 250, cell_class: "wrap"),
+    column("sender", "Sender", options: keywords, cell_class: "wrap"),
+    column("receiver", "Receiver", options: keywords, cell_class: "wrap"),
     column("needs", "Needs", cell_class: "wrap"),
   ]
   live table = data_table.table(@rows, row => row.id, @columns, is_paged: false)
@@ -29,6 +29,9 @@ pub view RequirementsTable() {
     }
     <p class="clause">{conformance_clause(workspace.draft)}</p>
     <data_table.Toolbar table={@table} class="screen-only"/>
+    if @table.total is some(shown) and shown < @rows.size {
+      <p class="muted">"Showing only {shown} of {@rows.size.with_noun("feature", "features")}."</p>
+    }
     <data_table.Table table={@table} label="Requirements" empty="The draft has no features yet.">
       view cell(row, field) {
         match field {
@@ -46,6 +49,8 @@ view StatusCell(row: Requirement, role: Role, status: Status) {
   <span>
     <span class="keyword is-{status.name}">{status.keyword}</span>
     " "
-    <small class="muted">{reason(workspace.profile, role, row.id)}</small>
+    <small class="muted" style.display="inline-block">
+      {reason(workspace.profile, role, row.id)}
+    </small>
   </span>
 }

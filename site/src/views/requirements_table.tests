@@ -47,3 +47,14 @@ test "a search narrows the table, but not the download" {
   expect text.lines().size == 21
   expect text.lines()[6] == "§2.2,MQTT,Transport,MAY,MUST,TLS 1.3"
 }
+
+test "a printout has room for the names, and says if it's filtered" {
+  tab = open_tab("/")
+  tab.resize(720, 1000)
+  tab.click(role(:tab, "Requirements"))
+  tab.type("Search", "websocket")
+  tab.set_printing(true)
+  expect tab.is_visible("Showing only 1 of 20 features.")
+  expect tab.bounding_box(css("tbody strong")).height < 30.0
+  expect not tab.overflows_horizontally(css("html"))
+}
