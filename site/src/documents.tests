@@ -61,3 +61,13 @@ test "if what was saved can't be read, the page says that it's showing the sampl
   tab.visit("/")
   expect tab.has_text(role(:alert), "couldn’t be read")
 }
+
+test "every screen survives having its whole document swapped by Undo" {
+  tab = open_tab("/")
+  tab.click("New")
+  tab.click("Sample: invoices")
+  tab.click(role(:tab, each("Profile", "Requirements", "Checklist", "Draft standard")))
+  expect tab.has_text(css("main"), "EDIFACT")
+  tab.click("Undo")
+  expect tab.has_text(css("main"), "CBOR") and not tab.has_text(css("main"), "EDIFACT")
+}

@@ -85,6 +85,7 @@ pub fn Profile.decide(edit self, decision: Decision) {
   require @standard.draft.features.has(decision.feature)
   claim @status(decision.role, decision.feature) == decision.status
   claim identical(@standard, old @standard)
+  claim every other in old @decisions { @decisions.has(other) or other.role == decision.role }
   claim every other in old @decisions { @decisions.has(other) or clash(@standard, other, decision) }
   claim every other in @decisions { other == decision or (old @decisions).has(other) }
 

@@ -20,7 +20,9 @@ pub spec fn both_conform(profile: Profile, pair: Pair) -> Bool {
 }
 
 pub spec fn fails_in(profile: Profile, group: GroupId, pair: Pair) -> Bool {
-  both_conform(profile, pair) and not pair.meets_in(profile.standard.draft, group)
+  both_conform(profile, pair) and every id, feature in profile.standard.draft.features {
+    not (feature.group == group and pair.sender.has(id) and pair.receiver.has(id))
+  }
 }
 
 spec fn is_within(part: Product, whole: Product) -> Bool {

@@ -39,7 +39,8 @@ pub fn judge(profile: Profile) -> Verdict {
 }
 
 spec fn is_real(profile: Profile, gap: Gap) -> Bool {
-  profile.standard.draft.essential_groups().has(gap.group)
+  profile.standard.draft.groups.get(gap.group) is some(group)
+    and group.is_essential
     and fails_in(profile, gap.group, gap.pair)
 }
 
