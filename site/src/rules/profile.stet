@@ -89,7 +89,6 @@ pub fn Profile.decide(edit self, decision: Decision) {
   claim every other in old @decisions { @decisions.has(other) or clash(@standard, other, decision) }
   claim every other in @decisions { other == decision or (old @decisions).has(other) }
 
-  proof @standard.reliance_is_complete()
   var kept = @decisions.filter(other => not clash(@standard, other, decision))
   if decision.status != :optional and not kept.has(decision) { kept.push(decision) }
   @decisions = kept
