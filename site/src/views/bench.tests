@@ -75,3 +75,19 @@ test "a long name stays inside its plug" {
   body = tab.bounding_box(css(".role-sender .body"))
   expect band.x + band.width < name.x and name.x + name.width < body.x + body.width
 }
+
+test "a misfit pin is level with its socket and its group, and the drawing is described" {
+  tab = open_tab("/")
+  tab.click("Has a gap: show Identity")
+  band = tab.bounding_box(css(".plugs > .stripe"))
+  for part in [".pin.misfit .head", ".socket.misfit .head", ".band.broken"] {
+    expect band.y < tab.bounding_box(css(part)).y < band.y + band.height
+  }
+
+  (sender, receiver) = tab.name_of(css(".plugs")).cut_text(", facing ")
+  expect sender
+    == "A sender with JSON, HTTPS, TLS 1.3, Bearer tokens, Unix time, Batches and Offline backlog"
+  expect (receiver else "").starts_with(
+    "a receiver with JSON, HTTPS, MQTT, TLS 1.3, Certificates, Unix"
+  )
+}

@@ -32,6 +32,8 @@ test "ticking leads an implementer to a product that conforms" {
 
   // A sender has three MUSTs and four choices, and a receiver has six and two.
   expect tab.texts(css(".checklist .badge")) == ["7 things to settle", "8 things to settle"]
+  expect tab.texts(css(".role-receiver legend:has(small)"))
+    == ["Encoding Choose at least one", "Identity Choose at least one"]
   for name in ["Unix time", "Batches", "Offline backlog"] { tab.click("Sender MUST have {name}") }
   for name in ["CoAP", "CBOR", "TLS 1.3", "Shared keys"] { tab.click("Sender MAY have {name}") }
   tab.click("Sender MUST NOT have XML")

@@ -58,3 +58,11 @@ test "a printout has room for the names, and says if it's filtered" {
   expect tab.bounding_box(css("tbody strong")).height < 30.0
   expect not tab.overflows_horizontally(css("html"))
 }
+
+test "the table can be filtered by a role's status" {
+  tab = open_tab("/")
+  tab.click(role(:tab, "Requirements"))
+  tab.click(css("article .screen-only button", text: "Sender"))
+  tab.click(css("label", showing: "MUST NOT"))
+  expect tab.texts(css("tbody strong")) == ["XML", "EXI"]
+}
