@@ -1,5 +1,6 @@
 import ./fixtures { Known, generated_profile, small_profile }
-import ./product { is_conforming }
+import ./generated { FeatureCount, any_profile }
+import ./product { fullest, is_conforming }
 
 test "features are listed by group, whatever order they were added in" {
   sections = checklist(small_profile([(:sender, :required, "coap")]), :sender)
@@ -18,4 +19,18 @@ test "the checklist finds no fault just when the product conforms" (
   faults =
     checklist(profile, role).sum(section => section.count_faults(profile.standard.draft, ticked))
   expect (faults == 0) == is_conforming(profile, role, ticked)
+}
+
+test "on any draft, it agrees about products that conform or nearly do" (
+  size: FeatureCount,
+  role: Role,
+) {
+  profile = any_profile(size)
+  draft = profile.standard.draft
+  for id, _ in draft.features {
+    var ticked = fullest(profile, role)
+    if not ticked.swap_remove(id) { ticked.add(id) }
+    faults = checklist(profile, role).sum(section => section.count_faults(draft, ticked))
+    expect (faults == 0) == is_conforming(profile, role, ticked)
+  }
 }

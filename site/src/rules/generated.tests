@@ -1,0 +1,68 @@
+// Drafts and profiles of any shape, for tests that have a parameter and so run many times.
+import sim
+import ./draft { Draft, Feature, FeatureId, Group }
+import ./profile { Decision, Profile, Role, Status }
+import ./standard { Standard }
+
+pub type FeatureCount = Int where 0 <= it <= 12
+
+// Ids are in no order, and some are ones that JavaScript would sort or treat specially.
+const ids: List<Text> = [
+  "m", "10", "z", "2", "a", "__proto__", "1", "k", "", "b c", "é", "constructor",
+]
+
+// Each of these could be mistaken for another, or for part of a CSV or Markdown file.
+const names: List<Text> = [
+  "TLS", "TLS 1.3", "A|B", "x, y", "say \"hi\"", "=1+1", "**MUST**", "two\nlines", "C:\\", "Débit",
+  "<b>#1</b>", "- [ ] MAY",
+]
+
+fn shuffled(items: [Text]) -> List<Text> {
+  var mixed = List<Text>()
+  for item in items { mixed.insert(Sim.below(mixed.size + 1), item) }
+  mixed
+}
+
+// Groups may be empty, and needs may be shared or circular.
+pub fn any_draft(size: FeatureCount) -> Draft {
+  var draft = Draft()
+  groups = shuffled(ids)[..1 + Sim.below(1 + size / 3)]
+  for place, name in shuffled(names)[..groups.size] {
+    draft.put_group(groups[place], Group { name, is_essential: Sim.below(4) != 3 })
+  }
+
+  features = shuffled(ids)
+  for place, name in shuffled(names)[..size] {
+    draft.put_feature(features[place], Feature { name, group: sim.one_of(groups) })
+  }
+
+  add_any_needs(edit draft, Sim.below(size + 1))
+  draft
+}
+
+pub fn add_any_needs(edit draft: Draft, count: Int) {
+  if draft.features.is_empty() { return }
+  for _ in 0..count {
+    (id, need) = (any_feature(draft), any_feature(draft))
+    var feature = copy draft.features[id]
+    if need != id and not feature.needs.has(need) { feature.needs.push(need) }
+    draft.put_feature(id, feature)
+  }
+}
+
+pub fn any_feature(draft: Draft) -> FeatureId { sim.one_of(draft.features.keys()) }
+
+pub fn any_decision(draft: Draft) -> Decision {
+  Decision {
+    role: sim.one_of(Role.all),
+    feature: any_feature(draft),
+    status: sim.one_of(Status.all),
+  }
+}
+
+pub fn any_profile(size: FeatureCount) -> Profile {
+  draft = any_draft(size)
+  var profile = Profile(Standard(draft))
+  for _ in 0..Sim.below(size + 1) { profile.decide(any_decision(draft)) }
+  profile
+}
