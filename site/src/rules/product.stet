@@ -49,8 +49,17 @@ fn obeys(product: Product, decision: Decision) -> Bool {
 pub fn bare_group(draft: Draft, product: Product) -> GroupId? {
   claim (result is none) == covers_essentials(draft, product)
 
+  var covered = Set<GroupId>()
+  for id in product {
+    invariant every group: GroupId {
+      covered.has(group) == any done in product { not _rest.has(done) and draft.is_in(done, group) }
+    }
+
+    if draft.features.get(id) is some(feature) { covered.add(feature.group) }
+  }
+
   for id, group in draft.groups {
-    if group.is_essential and not product.any(feature => draft.is_in(feature, id)) { return id }
+    if group.is_essential and not covered.has(id) { return id }
   }
 
   none
@@ -76,8 +85,15 @@ pub fn without(standard: Standard, product: Product, dropped: FeatureId) -> Prod
     result.has(id) == (product.has(id) and not standard.relies_on(id, dropped))
   }
 
+  claim if product.has(dropped) { result.size < product.size }
+
   var rest = Set<FeatureId>()
   for id in product {
+    invariant rest.size + _rest.size() <= product.size
+    invariant if product.has(dropped) and not _rest.has(dropped) {
+      rest.size + _rest.size() < product.size
+    }
+
     if not standard.relies_on(id, dropped) { rest.add(id) }
   }
 

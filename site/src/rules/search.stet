@@ -1,7 +1,8 @@
 // The search for two conforming products that have nothing in common in some group.
 //
 // It starts from the two products that have all that they're allowed. While they still share a
-// feature of the group, one of them has to give it up, so it tries both ways.
+// feature of the group, one of them has to give it up, so it tries both ways. The order in which it
+// takes the features can't change the verdict, but it decides how long that takes.
 import ./draft { Draft, FeatureId, GroupId }
 import ./product { Product, conforms, fullest, is_conforming, without }
 import ./profile { Profile, Role }
@@ -51,6 +52,8 @@ fn give_up(profile: Profile, role: Role, product: Product, id: FeatureId) -> Pro
     conforms(profile, role, rest) and is_within(rest, product) and not rest.has(id)
   }
 
+  claim if result is some(rest) and product.has(id) { rest.size < product.size }
+
   claim every other: Product {
     if conforms(profile, role, other) and is_within(other, product) and not other.has(id) {
       result is some(rest) and is_within(other, rest)
@@ -73,8 +76,11 @@ fn give_up(profile: Profile, role: Role, product: Product, id: FeatureId) -> Pro
   if is_conforming(profile, role, rest) { rest } else { none }
 }
 
+// How often a search has found that a product couldn't give up each feature.
+pub type DeadEnds = Map<FeatureId, Int>
+
 // Looks for a failing pair among the parts of these two products.
-pub fn pull_apart(profile: Profile, group: GroupId, pair: Pair) -> Pair? {
+pub fn pull_apart(profile: Profile, group: GroupId, pair: Pair, edit dead_ends: DeadEnds) -> Pair? {
   proved require both_conform(profile, pair)
   claim if result is some(found) { fails_in(profile, group, found) }
   claim every other: Pair {
@@ -83,24 +89,35 @@ pub fn pull_apart(profile: Profile, group: GroupId, pair: Pair) -> Pair? {
     }
   }
 
-  shared = next_to_part(profile, group, pair) else return pair
+  claim terminates
+  decreases pair.sender.size + pair.receiver.size
+
+  shared = next_to_part(profile, group, pair, dead_ends) else return pair
   if give_up(profile, :sender, pair.sender, shared) is some(sender) {
-    if pull_apart(profile, group, Pair { sender, receiver: copy pair.receiver }) is some(found) {
-      return found
-    }
+    rest = Pair { sender, receiver: copy pair.receiver }
+    if pull_apart(profile, group, rest, edit dead_ends) is some(found) { return found }
+  } else {
+    dead_ends.increment(shared)
   }
 
-  receiver = try give_up(profile, :receiver, pair.receiver, shared)
-  pull_apart(profile, group, Pair { sender: copy pair.sender, receiver })
+  receiver = give_up(profile, :receiver, pair.receiver, shared) else {
+    dead_ends.increment(shared)
+    return none
+  }
+
+  pull_apart(profile, group, Pair { sender: copy pair.sender, receiver }, edit dead_ends)
 }
 
-// A required feature can't be given up, so trying it first cuts a hopeless search short.
-fn next_to_part(profile: Profile, group: GroupId, pair: Pair) -> FeatureId? {
+// Starting with a feature that can't be given up cuts a hopeless search short. So required features
+// come first, and then those that have led to the most dead ends.
+fn next_to_part(profile: Profile, group: GroupId, pair: Pair, dead_ends: DeadEnds) -> FeatureId? {
   claim (result is none) == not pair.meets_in(profile.standard.draft, group)
   claim if result is some(id) { profile.standard.draft.is_in(id, group) and pair.shares(id) }
 
   shared = profile.standard.draft.members(group).filter(id => pair.shares(id))
-  shared.max_by(id => Role.all.count(role => profile.requires(role, id)))
+  shared.max_by(
+    id => (Role.all.count(role => profile.requires(role, id)), dead_ends.get(id) else 0)
+  )
 }
 
 // Strips both products of all that they can do without, short of parting them in another group.

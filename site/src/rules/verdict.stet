@@ -2,7 +2,7 @@
 import ./draft { GroupId }
 import ./product { Product, conforms }
 import ./profile { Profile, Role }
-import ./search { Pair, both_conform, fails_in, fullest_conforming, pull_apart }
+import ./search { DeadEnds, Pair, both_conform, fails_in, fullest_conforming, pull_apart }
 
 // Two conforming products that share nothing in an essential group.
 pub data Gap { key group: GroupId, pair: Pair }
@@ -18,6 +18,7 @@ spec fn always_meet_in(profile: Profile, group: GroupId) -> Bool {
 }
 
 pub fn judge(profile: Profile) -> Verdict {
+  claim terminates
   claim if result is :leaky(gaps) {
     not gaps.is_empty() and every gap in gaps { is_real(profile, gap) }
   }
@@ -71,5 +72,6 @@ pub fn failing_pair(profile: Profile, group: GroupId) -> Pair? {
 
   sender = try fullest_conforming(profile, :sender)
   receiver = try fullest_conforming(profile, :receiver)
-  pull_apart(profile, group, Pair { sender, receiver })
+  var dead_ends: DeadEnds = Map()
+  pull_apart(profile, group, Pair { sender, receiver }, edit dead_ends)
 }
