@@ -2,7 +2,7 @@
 // withdrawing one also releases whatever it had dragged along.
 import json { Json }
 import ./draft { Draft, FeatureId }
-import ./standard { Standard }
+import ./standard { Standard, depends_on }
 
 pub table Role | title: Str | plural: Str {
   sender       | "Sender"   | "senders"
@@ -23,11 +23,31 @@ pub data Decision is Json { role: Role, feature: FeatureId, status: Status }
 
 pub type Profile { pub readonly standard: Standard, pub readonly decisions: List<Decision> }
   claim every decision in @decisions { @standard.draft.features.has(decision.feature) }
+  claim is_tidy(@decisions)
   claim every a in @decisions {
     every b in @decisions { not rules_out(@standard, a, b) }
   }
 
 pub fn Profile.new(take standard: Standard) -> Profile { Profile { standard, decisions: [] } }
+
+// A feature is optional unless something says otherwise, so that isn't kept. Nor is a repeat.
+spec fn is_tidy(decisions: [Decision]) -> Bool {
+  every later in 0..decisions.size {
+    decisions[later].status != :optional
+      and every earlier in 0..later { decisions[earlier] != decisions[later] }
+  }
+}
+
+// A requirement can't stand if something that it depends on is no longer required, nor a ban if
+// something that depends on it is allowed. The claims use this and not `clash`, so that they would
+// show up a mistake there.
+pub spec fn overturns(draft: Draft, newer: Decision, older: Decision) -> Bool {
+  newer.role == older.role and newer.status != older.status and match older.status {
+    :required => depends_on(draft, older.feature, newer.feature)
+    :optional => false
+    :forbidden => depends_on(draft, newer.feature, older.feature)
+  }
+}
 
 // A feature can't have a stronger status than something that it relies on.
 fn rules_out(standard: Standard, strong: Decision, weak: Decision) -> Bool {
@@ -75,6 +95,15 @@ pub fn Profile.causes(self, role: Role, id: FeatureId) -> List<FeatureId> {
 
 // Returns the decisions about other features that would have to give way to this one.
 pub fn Profile.overturned_by(self, decision: Decision) -> List<Decision> {
+  require @standard.draft.features.has(decision.feature)
+  claim every other in @decisions {
+    result.has(other)
+      == (other.feature != decision.feature and overturns(@standard.draft, decision, other))
+  }
+
+  claim every other in result { @decisions.has(other) }
+
+  proof @standard.reliance_is_dependence()
   @decisions.filter(
     other => other.feature != decision.feature and clash(@standard, other, decision)
   )
@@ -86,9 +115,14 @@ pub fn Profile.decide(edit self, decision: Decision) {
   claim @status(decision.role, decision.feature) == decision.status
   claim identical(@standard, old @standard)
   claim every other in old @decisions { @decisions.has(other) or other.role == decision.role }
-  claim every other in old @decisions { @decisions.has(other) or clash(@standard, other, decision) }
-  claim every other in @decisions { other == decision or (old @decisions).has(other) }
+  claim every other in old @decisions {
+    @decisions.has(other) == not overturns(@standard.draft, decision, other)
+  }
 
+  claim every other in @decisions { other == decision or (old @decisions).has(other) }
+  claim @decisions.has(decision) == (decision.status != :optional)
+
+  proof @standard.reliance_is_dependence()
   var kept = @decisions.filter(other => not clash(@standard, other, decision))
   if decision.status != :optional and not kept.has(decision) { kept.push(decision) }
   @decisions = kept
@@ -107,6 +141,13 @@ pub fn Profile.carried_over(self, draft: Draft) -> Profile {
 
 pub data SavedProfile is Json { draft: Draft, decisions: List<Decision> }
 
+spec fn is_consistent(saved: SavedProfile) -> Bool {
+  every a in saved.decisions {
+    saved.draft.features.has(a.feature)
+      and every b in saved.decisions { not overturns(saved.draft, a, b) }
+  }
+}
+
 // A file may have been written by hand, so its decisions are made again as it's read.
 pub Profile is StandIn {
   fn stand_in(self) -> SavedProfile {
@@ -116,8 +157,35 @@ pub Profile is StandIn {
   rejection = "has decisions that contradict each other, or that name a feature that isn't listed"
 
   fn from_stand_in(take saved: SavedProfile) -> Profile? {
+    claim (result is not none) == is_consistent(saved)
+
+    // No decision is lost or made up, and a file that the page wrote has them in their old order.
+    claim if result is some(opened) {
+      identical(opened.standard.draft, saved.draft) and every decision: Decision {
+        opened.decisions.has(decision)
+          == (saved.decisions.has(decision) and decision.status != :optional)
+      }
+    }
+
+    claim if result is some(opened) and is_tidy(saved.decisions) {
+      opened.decisions == saved.decisions
+    }
+
     var profile = Profile(Standard(saved.draft))
-    for decision in saved.decisions {
+    for at, decision in saved.decisions {
+      invariant identical(profile.standard.draft, saved.draft)
+      invariant every made: Decision {
+        profile.decisions.has(made)
+          == (saved.decisions[..at].has(made) and made.status != :optional)
+      }
+
+      invariant if is_tidy(saved.decisions) { profile.decisions == saved.decisions[..at] }
+      invariant every a in saved.decisions[..at] {
+        saved.draft.features.has(a.feature)
+          and every b in saved.decisions[..at] { not overturns(saved.draft, a, b) }
+      }
+
+      proof profile.standard.reliance_is_dependence()
       if not saved.draft.features.has(decision.feature) { return none }
       if saved.decisions.any(other => clash(profile.standard, other, decision)) { return none }
       profile.decide(decision)
@@ -125,6 +193,34 @@ pub Profile is StandIn {
 
     profile
   }
+}
+
+pub proof fn a_saved_profile_opens_as_it_was(profile: Profile) {
+  claim if Profile.from_stand_in(profile.stand_in()) returns outcome {
+    outcome is some(opened)
+      and identical(opened.standard.draft, profile.standard.draft)
+      and opened.decisions == profile.decisions
+  }
+
+  profile.standard.reliance_is_dependence()
+}
+
+// Nothing is required or forbidden unless one of the editor's decisions makes it so.
+pub proof fn every_status_has_a_cause(profile: Profile, role: Role, id: FeatureId) {
+  require profile.standard.draft.features.has(id)
+  claim (profile.status(role, id) == :required) == any cause in profile.decisions {
+    cause.role == role
+      and cause.status == :required
+      and depends_on(profile.standard.draft, cause.feature, id)
+  }
+
+  claim (profile.status(role, id) == :forbidden) == any cause in profile.decisions {
+    cause.role == role
+      and cause.status == :forbidden
+      and depends_on(profile.standard.draft, id, cause.feature)
+  }
+
+  profile.standard.reliance_is_dependence()
 }
 
 pub proof fn needs_follow_their_feature(

@@ -1,5 +1,5 @@
 // Puts into words what a decision does beyond the feature that it's about.
-import ./profile { Decision, Profile, Status }
+import ./profile { Decision, Profile, Status, overturns }
 import ./wording { listing }
 
 // Lists the other statuses that changed, or is empty if none did.
@@ -21,6 +21,11 @@ pub fn ripple(before: Profile, after: Profile, decision: Decision) -> Text {
 
 // Explains which earlier decisions this one would withdraw, or is empty if it would withdraw none.
 pub fn objection(profile: Profile, decision: Decision) -> Text {
+  require profile.standard.draft.features.has(decision.feature)
+  claim result.is_empty() == every other in profile.decisions {
+    other.feature == decision.feature or not overturns(profile.standard.draft, decision, other)
+  }
+
   overturned = profile.overturned_by(decision)
   if overturned.is_empty() { return "" }
   features = profile.standard.draft.features

@@ -10,6 +10,13 @@ pub spec fn is_self_contained(draft: Draft, ids: Set<FeatureId>) -> Bool {
   }
 }
 
+// This is what the page means by "depends on": nothing can have `id` and do without `other`.
+pub spec fn depends_on(draft: Draft, id: FeatureId, other: FeatureId) -> Bool {
+  every ids: Set<FeatureId> {
+    if ids.has(id) and is_self_contained(draft, ids) { ids.has(other) }
+  }
+}
+
 // A feature's closure is the smallest self-contained set that has it.
 pub spec fn is_closure(draft: Draft, id: FeatureId, ids: Set<FeatureId>) -> Bool {
   ids.has(id) and is_self_contained(draft, ids) and is_unavoidable(draft, id, ids)
@@ -71,6 +78,12 @@ pub fn unmet_need(draft: Draft, ids: Set<FeatureId>) -> (FeatureId, FeatureId)? 
 // Whether nothing can have `id` without having `other`. A feature relies on itself.
 pub fn Standard.relies_on(self, id: FeatureId, other: FeatureId) -> Bool {
   id == other or (@closures.get(id) is some(ids) and ids.has(other))
+}
+
+pub proof fn Standard.reliance_is_dependence(self) {
+  claim every id, _ in @draft.features {
+    every other: FeatureId { @relies_on(id, other) == depends_on(@draft, id, other) }
+  }
 }
 
 pub proof fn Standard.reliance_is_real(self, ids: Set<FeatureId>) {
