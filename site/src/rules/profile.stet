@@ -2,7 +2,7 @@
 // withdrawing one also releases whatever it had dragged along.
 import json { Json }
 import ./draft { Draft, FeatureId }
-import ./standard { Standard, depends_on }
+import ./standard { Standard, depends_on, is_self_contained }
 
 pub table Role | title: Str | plural: Str {
   sender       | "Sender"   | "senders"
@@ -128,15 +128,48 @@ pub fn Profile.decide(edit self, decision: Decision) {
   @decisions = kept
 }
 
-// Makes the same decisions about a changed draft. If a new need sets two at odds, the later one
-// wins.
+// Keeps the same decisions about a changed draft. If a new need sets two at odds, the later one
+// wins. They're taken newest first, so that one which is itself withdrawn takes no other with it.
 pub fn Profile.carried_over(self, draft: Draft) -> Profile {
-  var profile = Profile(Standard(draft))
-  for decision in @decisions {
-    if draft.features.has(decision.feature) { profile.decide(decision) }
+  claim identical(result.standard.draft, draft)
+
+  // None is made up, and they stay in order.
+  claim result.decisions == @decisions.filter(decision => result.decisions.has(decision))
+
+  // One is lost just when its feature has gone, or a newer one that's kept overturns it.
+  claim every at, older in @decisions {
+    result.decisions.has(older)
+      == (draft.features.has(older.feature) and every newer in @decisions[at + 1..] {
+        not (result.decisions.has(newer) and overturns(draft, newer, older))
+      })
   }
 
-  profile
+  standard = Standard(draft)
+  proof standard.reliance_is_dependence()
+  var kept = List<Decision>()
+  for at, decision in reverse @decisions {
+    invariant every it in kept { @decisions[at..].has(it) and draft.features.has(it.feature) }
+    invariant kept == @decisions[at..].filter(it => kept.has(it))
+    invariant is_tidy(kept)
+    invariant every a in kept {
+      every b in kept { not rules_out(standard, a, b) }
+    }
+
+    invariant every i in at..@decisions.size {
+      kept.has(@decisions[i])
+        == (draft.features.has(@decisions[i].feature) and every newer in @decisions[i + 1..] {
+          not (kept.has(newer) and overturns(draft, newer, @decisions[i]))
+        })
+    }
+
+    if not draft.features.has(decision.feature) { continue }
+    if kept.any(newer => clash(standard, decision, newer)) { continue }
+    spec before = kept
+    kept.insert(0, decision)
+    proof filter_same(@decisions[at + 1..], it => kept.has(it), it => before.has(it))
+  }
+
+  Profile { standard, decisions: kept }
 }
 
 pub data SavedProfile is Json { draft: Draft, decisions: List<Decision> }
@@ -242,4 +275,32 @@ pub proof fn nothing_is_required_and_forbidden(profile: Profile, role: Role, id:
   claim not (profile.requires(role, id) and profile.forbids(role, id))
 
   profile.standard.reliance_is_complete()
+}
+
+// So renaming, moving or deleting features can't cost the editor a decision about another.
+pub proof fn only_a_new_need_withdraws_a_decision(profile: Profile, changed: Draft) {
+  require every id, now in changed.features {
+    every need in now.needs {
+      profile.standard.draft.features.get(id) is some(was) and was.needs.has(need)
+    }
+  }
+
+  claim if profile.carried_over(changed) returns after {
+    every decision in profile.decisions {
+      after.decisions.has(decision) == changed.features.has(decision.feature)
+    }
+  }
+
+  prove every ids: Set<FeatureId> {
+    if is_self_contained(profile.standard.draft, ids) { is_self_contained(changed, ids) }
+  }
+
+  profile.standard.reliance_is_dependence()
+  prove every a in profile.decisions {
+    every b in profile.decisions { not overturns(profile.standard.draft, a, b) }
+  }
+
+  prove every a in profile.decisions {
+    every b in profile.decisions { not overturns(changed, a, b) }
+  }
 }

@@ -53,3 +53,12 @@ test "decisions are carried over to a changed draft, and the later of two that n
   expect listed(after, :sender, :required) == ["json", "http"]
   expect after.decisions.size == 1
 }
+
+test "a decision isn't lost to one that's withdrawn by the same change" {
+  profile = small_profile([
+    (:sender, :forbidden, "json"), (:sender, :required, "http"), (:sender, :forbidden, "alarms"),
+  ])
+  var draft = small_draft()
+  add(edit draft, "transport", "http", needs: ["json", "alarms"])
+  expect profile.carried_over(draft).decisions == [profile.decisions[0], profile.decisions[2]]
+}

@@ -45,6 +45,10 @@ pub fn objection(profile: Profile, decision: Decision) -> Text {
 
 // Lists the decisions that a change to the draft has withdrawn, or is empty if there are none.
 pub fn casualties(before: Profile, after: Profile) -> Text {
+  claim result.is_empty() == every decision in before.decisions {
+    after.decisions.has(decision) or not after.standard.draft.features.has(decision.feature)
+  }
+
   features = after.standard.draft.features
   lost = before.decisions.filter(it => features.has(it.feature) and not after.decisions.has(it))
   if lost.is_empty() { return "" }
