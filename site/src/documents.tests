@@ -18,6 +18,32 @@ test "a saved file opens in another browser" {
   expect status(colleague, "CBOR for senders") == "Required"
 }
 
+// This is written out, so that it also stands for the files that people have already. JavaScript
+// would sort its ids.
+const numbered_file = `{"title":"Barns","draft_title":"Farm Link","profile":{"draft":{`
+  + `"groups":{"2":{"name":"Transport"},"1":{"name":"Encoding","is_essential":true}},`
+  + `"features":{"30":{"name":"HTTP","group":"2"},"20":{"name":"JSON","group":"1"},`
+  + `"4":{"name":"CoAP","group":"2","needs":["10"]},"10":{"name":"CBOR","group":"1"}}},`
+  + `"decisions":[{"role":"sender","feature":"4","status":"required"}]},"ticks":[]}`
+
+test "clause numbers follow a file's order, through a reload and on to another browser" {
+  tab = open_tab("/")
+  choose_file(tab, numbered_file)
+  tab.reload()
+  tab.click("Save to a file")
+  colleague = open_tab("/", browser: "colleague")
+  choose_file(colleague, tab.downloads()[0].text())
+  colleague.click(role(:tab, "Checklist"))
+  colleague.click("Download Markdown")
+  markdown = colleague.downloads()[0].text()
+  expect markdown.lines().filter(line => line.starts_with("| §")) == [
+    "| §1.1 | HTTP | Transport | MAY | MAY |  |",
+    "| §1.2 | CoAP | Transport | MUST | MAY | CBOR |",
+    "| §2.1 | JSON | Encoding | MAY | MAY |  |",
+    "| §2.2 | CBOR | Encoding | MUST | MAY |  |",
+  ]
+}
+
 test "a file that isn't a profile, or contradicts itself, changes nothing" {
   tab = open_tab("/")
   sample = json.encode(Starter.cold_chain.document())

@@ -29,7 +29,12 @@ pub fn Document.set_tick(edit self, tick: Tick, is_ticked: Bool) {
   if is_ticked { @ticks.push(tick) }
 }
 
-// `==` ignores the order of a Map, but the order of the features gives them their clause numbers.
+// `==` ignores the order of a Map, but the order of the groups and features gives the clause
+// numbers.
 pub fn Document.is_same_as(self, other: Document) -> Bool {
-  self == other and @profile.standard.draft.in_order() == other.profile.standard.draft.in_order()
+  ours = @profile.standard.draft
+  theirs = other.profile.standard.draft
+  self == other
+    and ours.groups.keys() == theirs.groups.keys()
+    and ours.in_order() == theirs.in_order()
 }

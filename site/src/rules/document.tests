@@ -1,12 +1,39 @@
-import ./fixtures { small_profile }
+import ./draft { Draft, Group }
+import ./fixtures { add, order, small_profile }
+import ./generated { FeatureCount, any_document }
+import ./standard { Standard }
 
 test "a document reads back from JSON, unless its decisions couldn't have been made" {
   profile = small_profile([(:sender, :required, "alarms"), (:sender, :forbidden, "json")])
   document = Document { title: "Barns", draft_title: "Farm Link", profile }
   text = json.encode(document)
-  expect json.try_decode<Document>(text) == document
+  opened = json.decode<Document>(text)
+  expect opened == document
+    and order(opened.profile.standard.draft) == order(profile.standard.draft)
   for id in ["cbor", "alarms", "telex"] {
     expect json.try_decode<Document>(text.replace(`"feature":"json"`, "\"feature\":\"{id}\""))
       is none
   }
+}
+
+test "any document reads back with its groups and features in order" (size: FeatureCount) {
+  document = any_document(size)
+  opened = json.decode<Document>(json.pretty(json.encode(document)))
+  expect opened == document and opened.is_same_as(document)
+  expect order(opened.profile.standard.draft) == order(document.profile.standard.draft)
+}
+
+// All of its features are in the group "full".
+fn laid_out(groups: [Str], features: [Str]) -> Document {
+  var draft = Draft()
+  for name in groups { draft.put_group(name, Group { name }) }
+  for id in features { add(edit draft, "full", id) }
+  Document { title: "Barns", draft_title: "Farm Link", profile: Profile(Standard(draft)) }
+}
+
+test "documents aren't the same if their clause numbers differ" {
+  document = laid_out(["full", "empty"], ["a", "b"])
+  expect document.is_same_as(laid_out(["full", "empty"], ["a", "b"]))
+  expect not document.is_same_as(laid_out(["full", "empty"], ["b", "a"]))
+  expect not document.is_same_as(laid_out(["empty", "full"], ["a", "b"]))
 }

@@ -1,4 +1,4 @@
-import ./fixtures { add, small_draft }
+import ./fixtures { add, order, small_draft }
 
 expect small_draft().members("encoding") == ["json", "cbor"]
 
@@ -7,7 +7,7 @@ test "a feature can't name a group or a need that isn't there" {
   expect draft.put_feature("x", Feature { name: "X", group: "color" }) fails Refusal.unknown_group
   needy = Feature { name: "X", group: "extras", needs: ["tls"] }
   expect draft.put_feature("x", needy) fails Refusal.unknown_need
-  expect draft == small_draft()
+  expect draft == small_draft() and order(draft) == order(small_draft())
 }
 
 test "a full group takes no more features, though its own can still be changed" {
@@ -22,7 +22,8 @@ test "a full group takes no more features, though its own can still be changed" 
 
 test "a draft reads back from JSON, unless it names something that it doesn't list" {
   text = json.encode(small_draft())
-  expect json.try_decode<Draft>(text) == small_draft()
+  opened = json.decode<Draft>(text)
+  expect opened == small_draft() and order(opened) == order(small_draft())
   expect json.try_decode<Draft>(text.replace(`["cbor"]`, `["xml"]`)) is none
   expect json.try_decode<Draft>(text.replace(`"group":"extras"`, `"group":"more"`)) is none
 }

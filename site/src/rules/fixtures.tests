@@ -23,6 +23,11 @@ pub fn small_draft() -> Draft {
   draft
 }
 
+// `==` ignores the order of a draft's groups and features, so compare this as well.
+pub fn order(draft: Draft) -> (List<Text>, List<Text>) {
+  (draft.groups.keys(), draft.features.keys())
+}
+
 // Makes the decisions in order, on the small draft.
 pub fn small_profile(decisions: [(Role, Status, Str)]) -> Profile {
   var profile = Profile(Standard(small_draft()))

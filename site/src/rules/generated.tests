@@ -1,5 +1,6 @@
 // Drafts and profiles of any shape, for tests that have a parameter and so run many times.
 import sim
+import ./document { Document, Tick }
 import ./draft { Draft, Feature, FeatureId, Group }
 import ./profile { Decision, Profile, Role, Status }
 import ./standard { Standard }
@@ -65,4 +66,15 @@ pub fn any_profile(size: FeatureCount) -> Profile {
   var profile = Profile(Standard(draft))
   for _ in 0..Sim.below(size + 1) { profile.decide(any_decision(draft)) }
   profile
+}
+
+pub fn any_document(size: FeatureCount) -> Document {
+  profile = any_profile(size)
+  var document = Document { title: sim.one_of(names), draft_title: sim.one_of(names), profile }
+  for _ in 0..Sim.below(size + 1) {
+    tick = Tick { role: sim.one_of(Role.all), feature: any_feature(profile.standard.draft) }
+    document.set_tick(tick, true)
+  }
+
+  document
 }

@@ -228,6 +228,12 @@ pub Profile is StandIn {
   }
 }
 
+// A copy has the same groups, features and decisions, each in the same order.
+pub proof fn a_saved_profile_reads_back(saved: SavedProfile) {
+  claim json.is_copy(json.try_decode<SavedProfile>(json.encode(saved)), saved)
+  claim json.is_copy(json.try_decode<SavedProfile>(json.pretty(json.encode(saved))), saved)
+}
+
 pub proof fn a_saved_profile_opens_as_it_was(profile: Profile) {
   claim if Profile.from_stand_in(profile.stand_in()) returns outcome {
     outcome is some(opened)
