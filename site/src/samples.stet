@@ -28,10 +28,10 @@ pub fn Starter.document(self) -> Document {
 fn cold_chain() -> Document {
   var draft = Draft()
   for name in ["Encoding", "Transport", "Security", "Identity", "Timestamps"] {
-    draft.put_group(name.lower_ascii(), Group { name })
+    add_group(edit draft, Group { name })
   }
 
-  draft.put_group("extras", Group { name: "Extras", is_essential: false })
+  add_group(edit draft, Group { name: "Extras", is_essential: false })
   fill(edit draft, "encoding", [
     ("json", "JSON", "Every back office reads it.", []),
     ("cbor", "CBOR", "Compact, for coin-cell loggers.", []),
@@ -77,11 +77,9 @@ fn cold_chain() -> Document {
 
 fn invoices() -> Document {
   var draft = Draft()
-  for name in ["Syntax", "Delivery", "Party ID"] {
-    draft.put_group(name.lower_ascii(), Group { name })
-  }
+  for name in ["Syntax", "Delivery", "Party ID"] { add_group(edit draft, Group { name }) }
 
-  draft.put_group("extras", Group { name: "Extras", is_essential: false })
+  add_group(edit draft, Group { name: "Extras", is_essential: false })
   fill(edit draft, "syntax", [
     ("ubl", "UBL", "XML, as public buyers like it.", []),
     ("cii", "CII", "XML, as industry likes it.", []),
@@ -109,6 +107,10 @@ fn invoices() -> Document {
     draft_title: "Open Invoice Exchange, draft 6",
     profile,
   }
+}
+
+fn add_group(edit draft: Draft, group: Group) {
+  draft.put_group(group.name.lower_ascii(), group) catch _ { panic("a sample isn't a valid draft") }
 }
 
 fn fill(edit draft: Draft, group: Str, entries: [Entry]) {

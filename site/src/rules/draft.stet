@@ -1,5 +1,6 @@
 // A draft standard: its features, the groups that they're in, and what each one needs.
 import json { Json }
+import ./naming { name_key }
 
 // At worst, the search for a failing pair doubles with each feature in a group.
 pub const max_group_size = 12
@@ -31,13 +32,37 @@ pub type Draft {
     @features.values().count(feature => feature.group == group) <= max_group_size
   },
     "has a group of more than 12 features"
+  // This isn't asked of every Draft, since a browser may still keep one from before files' names
+  // were checked, and that has to stay readable.
+  claim every method {
+    if is_well_named(old self) { is_well_named(self) }
+  }
 
 pub Draft is Json
 
-pub type Refusal = unknown_group | unknown_need | group_is_full
+// No name is blank, and no two groups or two features share one.
+pub spec fn is_well_named(draft: Draft) -> Bool {
+  (every id, group in draft.groups { suits_group(draft, id, group.name) })
+    and (every id, feature in draft.features { suits_feature(draft, id, feature.name) })
+}
+
+spec fn suits_group(draft: Draft, id: Str, name: Str) -> Bool {
+  name_key(name) != ""
+    and every other, group in draft.groups { other == id or name_key(group.name) != name_key(name) }
+}
+
+spec fn suits_feature(draft: Draft, id: Str, name: Str) -> Bool {
+  name_key(name) != "" and every other, feature in draft.features {
+    other == id or name_key(feature.name) != name_key(name)
+  }
+}
+
+pub type Refusal = blank_name | name_is_taken | unknown_group | unknown_need | group_is_full
 
 pub fn Refusal.sentence(self) -> Text {
   match self {
+    :blank_name => "Give it a name."
+    :name_is_taken => "That name is already in use."
     :unknown_group => "Its group has been deleted."
     :unknown_need => "Something that it needs has been deleted."
     :group_is_full => "A group holds at most {max_group_size} features."
@@ -77,11 +102,30 @@ pub fn Draft.position(self, id: FeatureId) -> Int {
 }
 
 // Adds a group, or replaces the one that has this id.
-pub fn Draft.put_group(edit self, id: Str, group: Group) { @groups[id] = group }
+pub fn Draft.put_group(edit self, id: Str, group: Group) {
+  claim succeeds == suits_group(old self, id, group.name)
+  claim if fails { identical(self, old self) } else { @groups.get(id) == group }
+
+  wanted = name_key(group.name)
+  if wanted.is_empty() { fail Refusal.blank_name }
+  if @groups.any((other, it) => other != id and name_key(it.name) == wanted) {
+    fail Refusal.name_is_taken
+  }
+
+  @groups[id] = group
+}
 
 // Adds a feature, or replaces the one that has this id.
 pub fn Draft.put_feature(edit self, id: Str, feature: Feature) {
+  claim (fails Refusal.blank_name or fails Refusal.name_is_taken)
+    == not suits_feature(old self, id, feature.name)
   claim if fails { identical(self, old self) } else { @features.get(id) == feature }
+
+  wanted = name_key(feature.name)
+  if wanted.is_empty() { fail Refusal.blank_name }
+  if @features.any((other, it) => other != id and name_key(it.name) == wanted) {
+    fail Refusal.name_is_taken
+  }
 
   if not @groups.has(feature.group) { fail Refusal.unknown_group }
   if not feature.needs.all(need => @features.has(need)) { fail Refusal.unknown_need }

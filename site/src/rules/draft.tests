@@ -45,3 +45,17 @@ test "a feature moves within its group or to another, and its clause follows" {
   expect draft.members("transport") == ["http", "cbor", "coap", "json"]
   expect draft.clause("json") == "§2.4"
 }
+
+test "a name can't be blank or in use, though a feature may keep its own or share a group's" {
+  var draft = small_draft()
+  expect draft.put_group("x", Group { name: " " }) fails Refusal.blank_name
+  expect draft.put_group("x", Group { name: "extras" }) fails Refusal.name_is_taken
+  expect draft.put_feature("x", Feature { name: "", group: "extras" }) fails Refusal.blank_name
+  expect draft.put_feature("x", Feature {
+    name: "Json",
+    group: "extras",
+  }) fails Refusal.name_is_taken
+
+  expect draft.put_feature("json", Feature { name: "Json", group: "extras" }) succeeds
+  expect draft.put_feature("x", Feature { name: "Extras", group: "extras" }) succeeds
+}

@@ -1,13 +1,10 @@
+// The page and its downloads tell features apart by their names alone.
 import unicode
 
-// Says what's wrong with a name that was typed, given the names that are in use.
-pub fn name_problem(name: Str, taken: [Text]) -> Text? {
-  wanted = unicode.name_key(name)
-  if wanted.is_empty() { return "Give it a name." }
-  if taken.any(other => unicode.name_key(other) == wanted) { return "That name is already in use." }
-  none
-}
+// Names with the same key would be taken for each other. A blank name's key is empty.
+pub fn name_key(name: Str) -> Text { unicode.name_key(name).words().list().join(" ") }
 
-expect name_problem(" ", []) == "Give it a name."
-expect name_problem(" débit", ["DÉBIT"]) == "That name is already in use."
-expect name_problem("TLS 1.2", ["TLS 1.3"]) is none
+expect name_key(" \u{a0}\n") == ""
+expect name_key(" débit") == name_key("DÉBIT")
+expect name_key("TLS  1.3") == name_key("TLS\n1.3")
+expect name_key("TLS 1.2") != name_key("TLS 1.3") and name_key("V1 2") != name_key("V12")

@@ -40,6 +40,18 @@ test "a blank or repeated name is refused, and a canceled form leaves nothing be
   expect tab.count(css("dialog")) == 0 and tab.is_disabled("Undo")
 }
 
+test "a group's name can't be blank or repeated either" {
+  tab = open_draft()
+  tab.click("Add group")
+  tab.click("Save")
+  expect tab.is_visible("Give it a name.")
+  tab.type("Name", "ENCODING")
+  tab.click("Save")
+  expect tab.is_visible("That name is already in use.")
+  tab.click("Cancel")
+  expect tab.is_disabled("Undo")
+}
+
 test "a new need that sets two decisions at odds withdraws one, and says so" {
   tab = open_draft()
   tab.click("Edit MQTT")

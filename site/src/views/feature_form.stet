@@ -3,7 +3,6 @@ import unicode
 import widgets/combobox { MultiSelect, Option }
 import widgets/toasts
 import ../rules/draft { Feature, FeatureId }
-import ../rules/naming { name_problem }
 import ../workspace
 import ./form_dialog { FormDialog }
 
@@ -15,16 +14,14 @@ pub view FeatureForm(id: FeatureId, start: Feature, on.close) {
   live others = workspace.draft.features.keys().filter(other => other != id)
 
   fn save() {
-    var draft = copy workspace.draft
-    @problem = name_problem(@feature.name, draft.names(@others))
     if not @search.is_blank() {
       @problem = "Pick “{@search}” from the list of needs, or clear it."
+      return
     }
-
-    if @problem is not none { return }
 
     // A need that another tab has deleted is no longer shown, so it isn't saved.
     needs = @feature.needs.filter(need => @others.has(need))
+    var draft = copy workspace.draft
     draft.put_feature(id, Feature {
       ..@feature,
       name: unicode.trim(@feature.name),

@@ -1,7 +1,6 @@
 import unicode
 import widgets/toasts
 import ../rules/draft { Group, GroupId }
-import ../rules/naming { name_problem }
 import ../workspace
 import ./form_dialog { FormDialog }
 
@@ -13,10 +12,12 @@ pub view GroupForm(id: GroupId, start: Group, on.close) {
 
   fn save() {
     var draft = copy workspace.draft
-    others = draft.groups.keys().filter(other => other != id)
-    @problem = name_problem(@name, others.map(other => draft.groups[other].name))
-    if @problem is not none { return }
-    draft.put_group(id, Group { name: unicode.trim(@name), is_essential: @is_essential })
+    group = Group { name: unicode.trim(@name), is_essential: @is_essential }
+    draft.put_group(id, group) catch refusal {
+      @problem = refusal.sentence()
+      return
+    }
+
     workspace.redraft(draft)
     on.close()
   }
