@@ -45,6 +45,9 @@ view Page() {
         "The profile in this browser couldn’t be read, so this is the sample."
       </p>
     }
+    if workspace.naming_problem is some(problem) {
+      <p class="alert warning" role="alert">"{problem} Change that under Draft standard."</p>
+    }
     <Screens/>
     <dialog.ConfirmDialog/>
     <toasts.ToastList/>

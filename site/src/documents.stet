@@ -23,6 +23,11 @@ pub action open_file(file: File) {
     return
   }
 
+  if document.naming_problem() is some(problem) {
+    toasts.show("That file can’t be opened. {problem}", kind: :error, duration: 0s)
+    return
+  }
+
   await replace_with(document)
 }
 

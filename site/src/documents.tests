@@ -53,6 +53,49 @@ test "a file that isn't a profile, or contradicts itself, changes nothing" {
   expect tab.count(css(".toast")) == 2 and tab.is_disabled("Undo")
 }
 
+test "a file with a blank or repeated name isn't opened, and the page says why" {
+  (was, now, why) = each(
+    ("CoAP", "HTTP", "Two features are named “HTTP”."),
+    ("CBOR", "http", "Two features are named “http”."),
+    ("CoAP", " ", "A feature has no name."),
+    ("Encoding", "TRANSPORT", "Two groups are named “TRANSPORT”."),
+    ("Encoding", "", "A group has no name."),
+    ("Barns", " ", "A title is blank."),
+    ("Farm Link", "", "A title is blank."),
+  )
+  tab = open_tab("/")
+  choose_file(tab, numbered_file.replace(was, now))
+  expect tab.has_text(css(".toast"), "That file can’t be opened. {why}")
+  expect tab.texts(css("h1")) == ["Cold Chain Profile"] and tab.is_disabled("Undo")
+}
+
+test "such a profile that's in the browser already is kept, with a warning until it's mended" {
+  tab = open_blank_tab()
+  tab.store(:local, "document", numbered_file.replace("CoAP", "http"))
+  tab.visit("/")
+  warning = "Two features are named “http”. Change that under Draft standard."
+  expect tab.texts(css("h1")) == ["Barns"] and tab.is_visible(warning)
+  tab.click(role(:tab, "Draft standard"))
+  tab.click("Edit http")
+  tab.type("Name", "CoAP")
+  tab.click("Save")
+  expect not tab.is_visible(warning)
+}
+
+test "no sample has a name that a file couldn't" {
+  expect Starter.all.all(starter => starter.document().naming_problem() is none)
+}
+
+test "a file may list a need twice, or have a feature need itself" {
+  tab = open_tab("/")
+  choose_file(tab, numbered_file.replace(`["10"]`, `["10","4","10"]`))
+  expect status(tab, "CBOR for senders") == "Required"
+  tab.click(role(:tab, "Draft standard"))
+  tab.click("Edit CoAP")
+  tab.click("Save")
+  expect tab.texts(css("[aria-label=Transport] small")) == ["needs CBOR"]
+}
+
 test "starting afresh asks only if there's work to lose" {
   tab = open_tab("/")
   tab.click("New")

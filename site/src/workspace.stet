@@ -33,6 +33,7 @@ pub live draft = @profile.standard.draft
 pub live verdict = judge(@profile)
 pub live has_essentials = not @draft.essential_groups().is_empty()
 pub live is_unreadable = @saved.is_unreadable
+pub live naming_problem = @document.naming_problem()
 pub live can_undo = @history.can_undo()
 pub live can_redo = @history.can_redo()
 

@@ -1,6 +1,7 @@
 // All that's saved in the browser, and in a file.
 import json { Json }
-import ./draft { FeatureId }
+import ./draft { FeatureId, is_well_named }
+import ./naming { name_key }
 import ./product { Product }
 import ./profile { Profile, Role }
 
@@ -12,6 +13,17 @@ pub data Document is Json {
   draft_title: Text,
   profile: Profile,
   ticks: List<Tick> = [],
+}
+
+// Says what's wrong if it has a title or a name that the forms would have refused.
+pub fn Document.naming_problem(self) -> Text? {
+  claim (result is none)
+    == (name_key(@title) != ""
+      and name_key(@draft_title) != ""
+      and is_well_named(@profile.standard.draft))
+
+  if name_key(@title).is_empty() or name_key(@draft_title).is_empty() { return "A title is blank." }
+  @profile.standard.draft.naming_problem()
 }
 
 // A tick on a feature that isn't in the draft has no box to clear it by, so it doesn't count.

@@ -1,6 +1,6 @@
 // A draft standard: its features, the groups that they're in, and what each one needs.
 import json { Json }
-import ./naming { name_key }
+import ./naming { name_key, name_problem }
 
 // At worst, the search for a failing pair doubles with each feature in a group.
 pub const max_group_size = 12
@@ -88,6 +88,13 @@ pub fn Draft.is_in(self, id: Str, group: Str) -> Bool {
 }
 
 pub fn Draft.names(self, ids: [FeatureId]) -> List<Text> { ids.map(id => @features[id].name) }
+
+pub fn Draft.naming_problem(self) -> Text? {
+  claim (result is none) == is_well_named(self)
+
+  name_problem(@groups.values().map(group => group.name), "group")
+    else name_problem(@features.values().map(feature => feature.name), "feature")
+}
 
 // Numbers a feature by its place. The sign keeps a spreadsheet from reading §1.10 as 1.1.
 pub fn Draft.clause(self, id: FeatureId) -> Text {

@@ -7,7 +7,8 @@ import ../workspace
 import ./form_dialog { FormDialog }
 
 pub view FeatureForm(id: FeatureId, start: Feature, on.close) {
-  var feature = copy start
+  // A file may have listed a need twice.
+  var feature = Feature { ..start, needs: Set.of(start.needs).keys() }
   var search = ""
   var problem: Text? = none
   live exists = workspace.draft.features.has(id)
