@@ -77,11 +77,31 @@ pub fn Draft.essential_groups(self) -> List<GroupId> {
 
 // Returns a group's features, in order.
 pub fn Draft.members(self, group: Str) -> List<FeatureId> {
+  claim every id: FeatureId {
+    result.count_of(id) == if @is_in(id, group) { 1 } else { 0 }
+  }
+
   @features.keys().filter(id => @is_in(id, group))
 }
 
 // Returns every feature, group by group.
-pub fn Draft.in_order(self) -> List<FeatureId> { @groups.keys().flat_map(group => @members(group)) }
+pub fn Draft.in_order(self) -> List<FeatureId> {
+  claim every id: FeatureId {
+    result.count_of(id) == if @features.has(id) { 1 } else { 0 }
+  }
+
+  var ids = List<FeatureId>()
+  for group, _ in @groups {
+    invariant every id: FeatureId {
+      ids.count_of(id)
+        == if @features.get(id) is some(feature) and not _rest.has(feature.group) { 1 } else { 0 }
+    }
+
+    ids.append(@members(group))
+  }
+
+  ids
+}
 
 pub fn Draft.is_in(self, id: Str, group: Str) -> Bool {
   @features.get(id) is some(feature) and feature.group == group

@@ -1,4 +1,6 @@
 import ./fixtures { small_profile }
+import ./generated { FeatureCount, any_document }
+import ./model { keyword, model_table, needs_of }
 
 expect escaped("A|B\n<i>*") == `A\|B \<i>\*`
 
@@ -28,4 +30,62 @@ test "the document has the verdict, the table and both checklists" {
     "- [ ] **MAY** COAP, which needs CBOR",
     "- [ ] **MAY** ALARMS, which needs COAP",
   ]
+}
+
+// Reads text as Markdown would, and splits it at each bar. It's none if any would be taken as
+// markup.
+fn read_cells(text: Str) -> List<Text>? {
+  var cells: List<Text> = [""], is_escaped = false
+  for letter in text.chars {
+    match letter {
+      '|' if not is_escaped => cells.push("")
+      '\\' if not is_escaped => {}
+      '*' | '[' | '<' | '#' if not is_escaped => return none
+      else => cells[cells.size - 1].push_char(letter)
+    }
+
+    is_escaped = letter == '\\' and not is_escaped
+  }
+
+  cells.map(cell => "{cell.trim()}")
+}
+
+fn on_one_line(cells: [Text]) -> List<Text> { cells.map(cell => cell.replace("\n", " ")) }
+
+test "the table reads back with each feature once, whatever its name" (size: FeatureCount) {
+  document = any_document(size)
+  var lines = to_markdown(document)
+    .lines()
+    .filter_map(line => { read_cells(try line.strip_prefix("| ")?.strip_suffix(" |")) })
+
+  expect lines.remove(1) == List.filled(6, "---")
+  expect lines == model_table(document.profile).map(row => on_one_line(row))
+}
+
+test "each role's checklist has each feature once, under its group" (
+  size: FeatureCount,
+  role: Role,
+) {
+  document = any_document(size)
+  profile = document.profile
+  draft = profile.standard.draft
+  var wanted = List<(Text, Text)>()
+  for group_id, group in draft.groups {
+    wanted.push(("### ", group.name + if group.is_essential { " (at least one)" } else { "" }))
+    for id, feature in draft.features {
+      if feature.group != group_id { continue }
+      needs = if feature.needs.is_empty() { "" } else { ", which needs {needs_of(profile, id)}" }
+      wanted.push(("- [ ] **{keyword(profile, role, id)}** ", feature.name + needs))
+    }
+  }
+
+  text = to_markdown(document)
+  parts = text.split_text("\n## ").filter(part => part.starts_with("Checklist for {role.name}s\n"))
+  expect parts.size == 1
+  lines = parts[0].lines().filter(line => not line.is_empty())[2..]
+  expect lines.size == wanted.size
+  for at, (markup, words) in wanted {
+    expect lines[at].starts_with(markup)
+    expect read_cells(lines[at][markup.size..]) == on_one_line([words])
+  }
 }

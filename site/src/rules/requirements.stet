@@ -18,6 +18,17 @@ pub data Requirement {
 pub Requirement is fields.Fields
 
 pub fn requirements(profile: Profile) -> List<Requirement> {
+  // Each feature has exactly one row, with its name, its group and its statuses. There are no
+  // others.
+  claim every id, _ in profile.standard.draft.features { result.count(row => row.id == id) == 1 }
+  claim every row in result {
+    profile.standard.draft.features.get(row.id) is some(feature)
+      and row.feature == feature.name
+      and row.group == profile.standard.draft.groups[feature.group].name
+      and row.sender == profile.status(:sender, row.id)
+      and row.receiver == profile.status(:receiver, row.id)
+  }
+
   profile.standard.draft.in_order().map(id => requirement(profile, id))
 }
 

@@ -1,0 +1,43 @@
+// What implementers should be given, worked out without the code that lays it out.
+import ./profile { Profile, Role }
+
+pub fn keyword(profile: Profile, role: Role, id: Text) -> Text {
+  match profile.status(role, id) {
+    :required => "MUST"
+    :optional => "MAY"
+    :forbidden => "MUST NOT"
+  }
+}
+
+// Returns the requirements table, starting with its headings.
+pub fn model_table(profile: Profile) -> List<List<Text>> {
+  draft = profile.standard.draft
+  var rows: List<List<Text>> = [["Clause", "Feature", "Group", "Sender", "Receiver", "Needs"]]
+  for section, group in draft.groups.keys() {
+    var number = 0
+    for id, feature in draft.features {
+      if feature.group != group { continue }
+      number += 1
+      rows.push([
+        "§{section + 1}.{number}", feature.name, draft.groups[group].name,
+        keyword(profile, :sender, id), keyword(profile, :receiver, id), needs_of(profile, id),
+      ])
+    }
+  }
+
+  rows
+}
+
+pub fn needs_of(profile: Profile, id: Text) -> Text {
+  features = profile.standard.draft.features
+  var text = ""
+  for place, need in features[id].needs {
+    if place > 0 {
+      text.add(if place + 1 == features[id].needs.size { " and " } else { ", " })
+    }
+
+    text.add(features[need].name)
+  }
+
+  text
+}
