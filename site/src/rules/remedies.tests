@@ -42,17 +42,17 @@ test "a gap has a remedy just when one of its features is open to both sides" (s
   draft = copy profile.standard.draft
   :leaky(gaps) = judge(profile) else return
   group = gaps[0].group
-  expect remedies(profile, group).is_empty() == not has_open_feature(profile, group)
+  expect remedies(profile, group).is_empty() == not is_any_open(profile, group)
 
   // Ban its features for one side or the other, until none is left open.
   for feature in draft.members(group) {
     profile.decide(Decision { role: sim.one_of(Role.all), feature, status: :forbidden })
     if not judge(profile).has_gap_in(group) { return }
-    expect remedies(profile, group).is_empty() == not has_open_feature(profile, group)
+    expect remedies(profile, group).is_empty() == not is_any_open(profile, group)
   }
 }
 
-fn has_open_feature(profile: Profile, group: GroupId) -> Bool {
+fn is_any_open(profile: Profile, group: GroupId) -> Bool {
   members = profile.standard.draft.members(group)
   members.any(id => Role.all.all(role => profile.status(role, id) != :forbidden))
 }

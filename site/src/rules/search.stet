@@ -30,8 +30,20 @@ spec fn is_within(part: Product, whole: Product) -> Bool {
   every id in part { whole.has(id) }
 }
 
+// Whether each essential group has something that isn't forbidden.
+pub spec fn leaves_a_choice(profile: Profile, role: Role) -> Bool {
+  every id, group in profile.standard.draft.groups {
+    if group.is_essential {
+      any member, feature in profile.standard.draft.features {
+        feature.group == id and not profile.forbids(role, member)
+      }
+    }
+  }
+}
+
 // Returns none if no product at all can conform.
 pub fn fullest_conforming(profile: Profile, role: Role) -> Product? {
+  claim (result is not none) == leaves_a_choice(profile, role)
   claim if result is some(found) { conforms(profile, role, found) }
   claim every other: Product {
     if conforms(profile, role, other) { result is some(found) and is_within(other, found) }

@@ -13,7 +13,7 @@ pub fn Verdict.has_gap_in(self, group: GroupId) -> Bool {
   self is :leaky(gaps) and gaps.any(gap => gap.group == group)
 }
 
-spec fn always_meet_in(profile: Profile, group: GroupId) -> Bool {
+pub spec fn always_meet_in(profile: Profile, group: GroupId) -> Bool {
   every pair: Pair { not fails_in(profile, group, pair) }
 }
 
