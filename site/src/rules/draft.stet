@@ -132,6 +132,10 @@ pub fn Draft.position(self, id: FeatureId) -> Int {
 pub fn Draft.put_group(edit self, id: Str, group: Group) {
   claim succeeds == suits_group(old self, id, group.name)
   claim if fails { identical(self, old self) } else { @groups.get(id) == group }
+  claim identical(@features, old @features)
+  claim every other: GroupId {
+    other == id or @groups.get(other) == (old @groups).get(other)
+  }
 
   wanted = name_key(group.name)
   if wanted.is_empty() { fail Refusal.blank_name }
@@ -147,6 +151,10 @@ pub fn Draft.put_feature(edit self, id: Str, feature: Feature) {
   claim (fails Refusal.blank_name or fails Refusal.name_is_taken)
     == not suits_feature(old self, id, feature.name)
   claim if fails { identical(self, old self) } else { @features.get(id) == feature }
+  claim identical(@groups, old @groups)
+  claim every other: FeatureId {
+    other == id or @features.get(other) == (old @features).get(other)
+  }
 
   wanted = name_key(feature.name)
   if wanted.is_empty() { fail Refusal.blank_name }
@@ -163,6 +171,18 @@ pub fn Draft.put_feature(edit self, id: Str, feature: Feature) {
 
 // Puts a feature in a group, ahead of `before`, or last if that's none.
 pub fn Draft.move_feature(edit self, id: Str, group: Str, before: FeatureId?) {
+  require @features.has(id)
+  claim if fails {
+    identical(self, old self)
+  } else {
+    @features.get(id) == Feature { ..(old @features)[id], group }
+  }
+
+  claim identical(@groups, old @groups)
+  claim every other: FeatureId {
+    other == id or @features.get(other) == (old @features).get(other)
+  }
+
   @put_feature(id, Feature { ..@features[id], group })
   others = @members(group).filter(other => other != id)
   place = others.find_where(other => other == before) else others.size
@@ -171,6 +191,9 @@ pub fn Draft.move_feature(edit self, id: Str, group: Str, before: FeatureId?) {
 }
 
 fn Draft.send_to_end(edit self, id: Str) {
+  claim identical(@groups, old @groups)
+  claim every other: FeatureId { @features.get(other) == (old @features).get(other) }
+
   feature = copy @features[id]
   @features.retain((other, _) => other != id)
   @features[id] = feature

@@ -1,4 +1,6 @@
+import sim
 import ./fixtures { add, order, small_draft }
+import ./generated { FeatureCount, any_draft, any_feature }
 
 expect small_draft().members("encoding") == ["json", "cbor"]
 
@@ -58,4 +60,42 @@ test "a name can't be blank or in use, though a feature may keep its own or shar
 
   expect draft.put_feature("json", Feature { name: "Json", group: "extras" }) succeeds
   expect draft.put_feature("x", Feature { name: "Extras", group: "extras" }) succeeds
+}
+
+test "a deletion takes nothing else with it, and reorders nothing" (
+  size: FeatureCount,
+  is_group: Bool,
+) {
+  before = any_draft(max(size, 1))
+  id = any_feature(before)
+  group = before.features[id].group
+  var after = copy before
+  if is_group { after.remove_group(group) } else { after.remove_feature(id) }
+
+  left = before.features.keys()
+    .filter(other => other != id and not (is_group and before.features[other].group == group))
+  expect order(after)
+    == (before.groups.keys().filter(other => other != group or not is_group), left)
+  for other in left {
+    was = before.features[other]
+    expect after.features[other]
+      == Feature { ..was, needs: was.needs.filter(need => left.has(need)) }
+  }
+}
+
+test "a move puts one feature where it's dropped, and leaves the rest in order" (
+  size: FeatureCount,
+) {
+  before = any_draft(max(size, 1))
+  (id, target) = (any_feature(before), sim.one_of(before.groups.keys()))
+  neighbors = before.members(target).filter(other => other != id)
+  place = Sim.below(neighbors.size + 1)
+  var after = copy before
+  after.move_feature(id, target, neighbors.get(place))
+
+  for group, _ in before.groups {
+    var wanted = before.members(group).filter(other => other != id)
+    if group == target { wanted.insert(place, id) }
+    expect after.members(group) == wanted
+  }
 }
