@@ -4,6 +4,7 @@ import widgets/shortcuts { Command }
 import widgets/tabs
 import widgets/toasts
 import widgets/tooltips
+import ./rules/ripple
 import ./views/checklists { Checklists }
 import ./views/draft_board { DraftBoard }
 import ./views/editor { Editor }
@@ -13,6 +14,11 @@ import ./workspace { Screen }
 
 // The built site works in any folder.
 const config = site.Config { base: "./" }
+
+// A status button doesn't act over an objection unless the editor has said yes.
+claim before workspace.decide(decision) {
+  ripple.objection(decision: decision) returned "" or dialog.confirm returned true
+}
 
 type Shortcut = undo | redo
 

@@ -1,7 +1,16 @@
 // What the page tests share.
-import test_tabs { BrowserTab, css }
+import json
+import test_tabs { BrowserTab, css, open_blank_tab }
+import ./rules/document { Document }
 
 // Reads which of a feature's three buttons is pressed, given a label such as "JSON for senders".
 pub fn status(tab: BrowserTab, label: Str) -> Text {
   tab.texts(css("[aria-label='{label}'] [aria-pressed=true]")).join(" and ")
+}
+
+pub fn open_document(document: Document) -> BrowserTab {
+  tab = open_blank_tab()
+  tab.store(:local, "document", json.encode(document))
+  tab.visit("/")
+  tab
 }

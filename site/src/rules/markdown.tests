@@ -1,6 +1,6 @@
 import ./fixtures { small_profile }
 import ./generated { FeatureCount, any_document }
-import ./model { keyword, model_table, needs_of }
+import ./model { keyword, model_table, needs_of, on_one_line }
 
 expect escaped("A|B\n<i>*") == `A\|B \<i>\*`
 
@@ -49,8 +49,6 @@ fn read_cells(text: Str) -> List<Text>? {
 
   cells.map(cell => "{cell.trim()}")
 }
-
-fn on_one_line(cells: [Text]) -> List<Text> { cells.map(cell => cell.replace("\n", " ")) }
 
 test "the table reads back with each feature once, whatever its name" (size: FeatureCount) {
   document = any_document(size)

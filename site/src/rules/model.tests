@@ -41,3 +41,6 @@ pub fn needs_of(profile: Profile, id: Text) -> Text {
 
   text
 }
+
+// The page and the Markdown both show a line break as a space.
+pub fn on_one_line(cells: [Text]) -> List<Text> { cells.map(cell => cell.replace("\n", " ")) }

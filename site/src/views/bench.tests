@@ -1,4 +1,7 @@
 import test_tabs { css, open_tab }
+import ../helpers { open_document }
+import ../rules/generated { FeatureCount, any_document }
+import ../rules/model { on_one_line }
 
 with test_tabs
 
@@ -90,4 +93,34 @@ test "a misfit pin is level with its socket and its group, and the drawing is de
   expect (receiver else "").starts_with(
     "a receiver with JSON, HTTPS, MQTT, TLS 1.3, Certificates, Unix"
   )
+}
+
+test "any pair that's drawn conforms, and is apart just if it can't talk" (size: FeatureCount) {
+  document = any_document(size)
+  profile = document.profile
+  draft = profile.standard.draft
+  tab = open_document(document)
+  if tab.count(css(".plugs")) == 0 { return }
+
+  // The checks below use only what's drawn, and the statuses.
+  products = [".pin text", ".socket text"].map(part => {
+    drawn = tab.texts(css(part))
+    draft.features.keys().filter(id => drawn.has(draft.features[id].name.replace("\n", " ")))
+  })
+
+  for (role, product) in [(Role.sender, products[0]), (Role.receiver, products[1])] {
+    for id, feature in draft.features {
+      expect profile.status(role, id) != if product.has(id) { :forbidden } else { :required }
+      expect not product.has(id) or feature.needs.all(need => product.has(need))
+    }
+
+    expect draft.essential_groups().all(group => product.any(id => draft.is_in(id, group)))
+  }
+
+  shared = products[0].filter(id => products[1].has(id))
+  broken = draft.essential_groups().filter(group => not shared.any(id => draft.is_in(id, group)))
+  names = on_one_line(broken.map(group => draft.groups[group].name))
+  picked = tab.texts(css(".gaps [aria-pressed=true]"))
+  expect tab.count(css(".apart")) == min(broken.size, 1) and picked.size == min(broken.size, 1)
+  expect picked.all(name => names.has(name))
 }

@@ -1,4 +1,7 @@
 import test_tabs { BrowserTab, css, open_tab, role }
+import ../helpers { open_document }
+import ../rules/generated { FeatureCount, any_document }
+import ../rules/model { model_table, on_one_line }
 
 with test_tabs
 
@@ -57,4 +60,15 @@ test "the Markdown download has the latest decisions" {
   file = tab.downloads()[0]
   expect file.name == "cold-chain-profile.md"
   expect file.text().contains("| §5.3 | Uptime | Timestamps | MUST NOT | MAY |")
+}
+
+test "any profile's checklists show each feature once, with its status" (size: FeatureCount) {
+  document = any_document(size)
+  tab = open_document(document)
+  tab.click(role(:tab, "Checklist"))
+  rows = model_table(document.profile)[1..].map(row => on_one_line(row))
+  for (whose, column) in [("sender", 3), ("receiver", 4)] {
+    expect tab.texts(css(".role-{whose} label strong")) == rows.map(row => row[1])
+    expect tab.texts(css(".role-{whose} label .keyword")) == rows.map(row => row[column])
+  }
 }

@@ -1,4 +1,7 @@
 import test_tabs { css, open_tab, role }
+import ../helpers { open_document }
+import ../rules/generated { FeatureCount, any_document }
+import ../rules/model { model_table, on_one_line }
 
 with test_tabs
 
@@ -65,4 +68,16 @@ test "the table can be filtered by a role's status" {
   tab.click(css("article .screen-only button", text: "Sender"))
   tab.click(css("label", showing: "MUST NOT"))
   expect tab.texts(css("tbody strong")) == ["XML", "EXI"]
+}
+
+test "any profile's table shows each feature once, with its clause and statuses" (
+  size: FeatureCount,
+) {
+  document = any_document(size)
+  tab = open_document(document)
+  tab.click(role(:tab, "Requirements"))
+  rows = model_table(document.profile)[1..].map(row => on_one_line(row))
+  expect tab.texts(css("tbody tr:has(strong) td:first-child")) == rows.map(row => row[0])
+  expect tab.texts(css("tbody strong")) == rows.map(row => row[1])
+  expect tab.texts(css("tbody .keyword")) == rows.flat_map(row => [row[3], row[4]])
 }
