@@ -206,7 +206,6 @@ pub Profile is StandIn {
 
     var profile = Profile(Standard(saved.draft))
     for at, decision in saved.decisions {
-      invariant identical(profile.standard.draft, saved.draft)
       invariant every made: Decision {
         profile.decisions.has(made)
           == (saved.decisions[..at].has(made) and made.status != :optional)
@@ -240,8 +239,6 @@ pub proof fn a_saved_profile_opens_as_it_was(profile: Profile) {
       and identical(opened.standard.draft, profile.standard.draft)
       and opened.decisions == profile.decisions
   }
-
-  profile.standard.reliance_is_dependence()
 }
 
 // Nothing is required or forbidden unless one of the editor's decisions makes it so.
@@ -280,6 +277,7 @@ pub proof fn needs_follow_their_feature(
 pub proof fn nothing_is_required_and_forbidden(profile: Profile, role: Role, id: FeatureId) {
   claim not (profile.requires(role, id) and profile.forbids(role, id))
 
+  // Otherwise a required feature would rely, through this one, on a forbidden one.
   profile.standard.reliance_is_complete()
 }
 

@@ -86,9 +86,9 @@ pub fn remedies(profile: Profile, group: GroupId) -> List<Remedy> {
   // When there's no remedy, the page says that no feature is open to both sides.
   claim if is_buildable(profile) { result.is_empty() == not has_open_feature(profile, group) }
 
-  proposed = candidates(profile, group)
-  cures = proposed.filter(remedy => is_cure(profile, remedy, group))
-  prove if is_buildable(profile) and has_open_feature(profile, group) { not cures.is_empty() }
+  cures = candidates(profile, group).filter(remedy => is_cure(profile, remedy, group))
+
+  // The cure with the fewest roles is never left out below.
   prove if cures.min_by(remedy => remedy.roles.size) is some(least) {
     cures.has(least) and not cures.any(other => other.is_part_of(least))
   }
@@ -114,10 +114,13 @@ fn is_cure(profile: Profile, remedy: Remedy, group: GroupId) -> Bool {
   }
 
   after = remedy.applied_to(profile)
+
+  // Requiring more forbids nothing, so something can still be built.
   prove if remedy.status == :required and is_buildable(profile) {
     every role: Role { leaves_a_choice(after, role) }
   }
 
+  // Both sides then have to have the feature, so every pair shares it.
   prove every id, feature in profile.standard.draft.features {
     if feature.group == group and is_open_to_both(profile, id) and agrees_on(profile, remedy, id) {
       keeps_decisions(profile, after) and always_meet_in(after, group)
