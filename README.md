@@ -36,34 +36,66 @@ The brief leaves these open, so they're this page's choices.
 - A *gap* is an essential group in which some conforming pair shares nothing.
 - A feature's needs apply within one role, and features may need each other in a circle.
 - When two decisions clash, the newer one wins. The page asks first, or tells you afterward if it
-  was a new dependency that set them at odds.
+  was a new dependency that set them at odds. One that's withdrawn by that same change takes no
+  older one with it.
+- No name is blank, and no two features or two groups share one, whatever their case or extra spaces.
+  A file that breaks this, or has a blank title, isn't opened. If a browser keeps such a profile
+  already, it's shown with a warning.
 - A group holds at most 12 features, since at worst the search doubles with each one.
 
 ## The rules that it keeps
 
 These are **proved** for every draft and every series of decisions. The proofs are about the answers
-that the functions in site/src/rules give, and don't say that a call ends or never panics.
+that the functions in site/src/rules give, and not about what's drawn. None says that a call never
+panics, and only the verdict is proved to come to an end.
 
-| Rule | Where |
+| Proved | Where | Only tested |
+|-|-|-|
+| Requiring a feature requires everything it depends on. Forbidding one forbids all that depends on it. Nothing else is required or forbidden. | profile.stet | The buttons, and the reasons under them |
+| Nothing is both required and forbidden for a role. | profile.stet | |
+| A feature gets the status that you choose. That withdraws just the decisions that can't stand with it, and none about the other role. | profile.stet | The notice of what else changed |
+| The page has a question to ask just when a decision about another feature would be withdrawn. | ripple.stet | Its wording |
+| A change to the draft withdraws a decision just when its feature has gone, or it can't stand with a newer one that's kept. The second takes a new dependency, and always has a notice. The rest stay, in order. | profile.stet, ripple.stet | The notice's wording, and that it's shown |
+| A file's decisions are accepted just when they name listed features and don't contradict each other. No requirement or ban is then lost or made up. | profile.stet | Refusing a damaged file |
+| A saved profile reads back with the same groups, features and decisions, in the same order. | profile.stet | Its titles and ticks, and the browser's own parser, storage and files |
+| No edit gives a draft a blank or repeated name, if it had none. The check for a file finds a fault just when there is one. | draft.stet, document.stet | Which names count as blank or the same, and that opening a file runs the check |
+| Saving or moving a feature changes no other feature, and no group. | draft.stet | The order that it leaves, and deleting |
+| Every failing pair that's found conforms, and shares nothing in its group. It's still so once it's trimmed for drawing. | verdict.stet, search.stet | The plugs, and the sentence under them |
+| No gap is missed. A profile that nothing can conform to is reported as that, and never as safe. | verdict.stet | How long the search takes |
+| A remedy closes its gap, opens no other, withdraws none of your decisions, and leaves a product that can conform for each role. A gap has one just when some feature of its group is forbidden to neither side. | remedies.stet | That it does what its button says, and their order |
+| Each feature appears exactly once per role in the checklist, with its status. | checklist.stet | Its ticks, hints and counts, and the Markdown download |
+| Each feature has exactly one row in the requirements table, with its name, its group and both statuses. | requirements.stet | Its clause numbers and needs, and the CSV and Markdown downloads |
+| A set of features is called conforming just when it meets the definition above. | product.stet | |
+
+One claim, in app.stet, is about the page itself: when there's a question to ask, a status button
+does nothing without a yes. Its proof rests on Stet's experimental model of a page.
+
+These are **checked at run time**:
+
+- A draft that's read is refused if it names a group or a need that it doesn't list, or has a group
+  of more than 12. It's proved that no edit makes such a draft.
+- A decision or a move has to name a feature of the draft.
+
+Undo and a second tab are **only tested**, as is the table's last column. Tests on generated drafts
+of up to 12 features, with awkward names and ids, read back the plugs, the table, the checklists,
+both downloads and a saved file. The search is also compared with trying every pair of products, on
+drafts of six features.
+
+## How long it takes
+
+The search takes first the features that have led it to the most dead ends. search.tests counts those
+on hard drafts, and fails if they grow past a limit. No test times the page, so these clicks were
+timed by hand, in the built site.
+
+| Essential groups of 12 features | A click |
 |-|-|
-| Requiring a feature requires everything it depends on. Forbidding one forbids all that depends on it. | profile.stet |
-| Nothing is both required and forbidden for a role. | profile.stet |
-| A feature gets the status that you choose, and no decision about the other role is withdrawn. | profile.stet |
-| Every failing pair that's found conforms, and shares nothing in its group. It's still so once it's trimmed for drawing. | verdict.stet, search.stet |
-| No gap is missed. A profile that nothing can conform to is reported as that, and never as safe. | verdict.stet |
-| Each feature appears exactly once per role in the checklist, with its status. | checklist.stet |
-| A set of features is called conforming just when it meets the definition above. | product.stet |
+| 2, with no needs | 15 ms |
+| 6, where each feature needs the last of the next group | 50 ms |
+| 20 like that | 0.2 s |
+| 20, half of them with the hardest needs that are known | 1.4 s |
 
-These are **only tested**:
-
-- That the page shows those answers: the buttons, the plugs and the sentence under them, and the
-  checklist with its ticks, hints and counts.
-- The requirements table, and the CSV and Markdown downloads.
-- That a remedy closes its gap, opens no other, and withdraws none of your decisions.
-- That you're asked before a decision is overturned, and which ones survive a change to the draft.
-- Editing the draft, Undo, saving, a second tab, and refusing a damaged or contradictory file.
-
-The search is also compared with trying every pair of products, on small generated drafts.
+The hardest has about 700 dead ends in a group, of a possible 4,096. Nothing proves that there's no
+harder one.
 
 ## The code
 
