@@ -55,7 +55,7 @@ panics, and only the verdict is proved to come to an end.
 | Nothing is both required and forbidden for a role. | profile.stet | |
 | A feature gets the status that you choose. That withdraws just the decisions that can't stand with it, and none about the other role. | profile.stet | The notice of what else changed |
 | The page has a question to ask just when a decision about another feature would be withdrawn. | ripple.stet | Its wording |
-| A change to the draft withdraws a decision just when its feature has gone, or it can't stand with a newer one that's kept. The second takes a new dependency, and always has a notice. The rest stay, in order. | profile.stet, ripple.stet | The notice's wording, and that it's shown |
+| A change to the draft withdraws a decision just when its feature has gone, or it can't stand with a newer one that's kept. Only a new dependency can cause such a clash, and there's always a notice of it. The rest stay, in order. | profile.stet, ripple.stet | The notice's wording, and that it's shown |
 | A file's decisions are accepted just when they name listed features and don't contradict each other. No requirement or ban is then lost or made up. | profile.stet | Refusing a damaged file |
 | A saved profile reads back with the same groups, features and decisions, in the same order. | profile.stet | Its titles and ticks, and the browser's own parser, storage and files |
 | No edit gives a draft a blank or repeated name, if it had none. The check for a file finds a fault just when there is one. | draft.stet, document.stet | Which names count as blank or the same, and that opening a file runs the check |
@@ -76,10 +76,9 @@ These are **checked at run time**:
   of more than 12. It's proved that no edit makes such a draft.
 - A decision or a move has to name a feature of the draft.
 
-Undo and a second tab are **only tested**, as is the table's last column. Tests on generated drafts
-of up to 12 features, with awkward names and ids, read back the plugs, the table, the checklists,
-both downloads and a saved file. The search is also compared with trying every pair of products, on
-drafts of six features.
+Undo and a second tab are also **only tested**. Tests on generated drafts of up to 12 features, with
+awkward names and ids, read back the plugs, the table, the checklists, both downloads and a saved
+file. The search is also compared with trying every pair of products, on drafts of six features.
 
 ## How long it takes
 
