@@ -140,3 +140,19 @@ test "every screen survives having its whole document swapped by Undo" {
   tab.click("Undo")
   expect tab.has_text(css("main"), "CBOR") and not tab.has_text(css("main"), "EDIFACT")
 }
+
+test "a yes to replacing one profile doesn't replace another that a second tab has opened" {
+  tab = open_tab("/")
+  tab.click("JSON: required for senders")
+  tab.click("New")
+  tab.click("Blank draft")
+  other = open_tab("/")
+  choose_file(other, numbered_file)
+  other.click("Replace")
+  wait(1s)
+  expect tab.is_visible("Replace Cold Chain Profile?")
+  tab.click("Replace")
+  wait(1s)
+  expect other.texts(css("h1")) == ["Barns"]
+  expect tab.has_text(css(".toast"), "Another tab has changed the profile")
+}

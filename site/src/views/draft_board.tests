@@ -145,3 +145,19 @@ test "a need that's typed but not picked isn't silently lost" {
   tab.click("Save")
   expect tab.texts(css("[aria-label=Timestamps] small")) == ["needs Batches"]
 }
+
+test "a form that was left open doesn't take away a need that another tab has added" {
+  tab = open_draft()
+  tab.click("Edit Uptime")
+  other = open_draft()
+  other.click("Edit Uptime")
+  add_need(other, "Batches")
+  other.click("Save")
+  wait(1s)
+  tab.type("Note", "Counts from the last restart.")
+  tab.press("enter")
+  wait(1s)
+  expect other.texts(css("[aria-label=Timestamps] small")) == ["needs Batches"]
+  expect tab.has_text(role(:alert), "Another tab has changed this")
+  expect tab.value("Note") == "Counts from the last restart."
+}
