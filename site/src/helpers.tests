@@ -8,8 +8,8 @@ pub fn status(tab: BrowserTab, label: Str) -> Text {
   tab.texts(css("[aria-label='{label}'] [aria-pressed=true]")).join(" and ")
 }
 
-pub fn open_document(document: Document) -> BrowserTab {
-  tab = open_blank_tab()
+pub fn open_document(document: Document, browser: Str = "tab") -> BrowserTab {
+  tab = open_blank_tab(browser: browser)
   tab.store(:local, "document", json.encode(document))
   tab.visit("/")
   tab
