@@ -20,6 +20,9 @@ claim before workspace.decide(decision) {
   ripple.objection(decision: decision) returned "" or dialog.confirm returned true
 }
 
+// So no question that's added later can be answered about a document that has since changed.
+claim never uses dialog.confirm except [workspace.confirm]
+
 type Shortcut = undo | redo
 
 live commands = [

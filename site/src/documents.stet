@@ -1,6 +1,5 @@
 // Saving the open document to a file, and putting another in its place.
 import json
-import widgets/dialog
 import widgets/toasts
 import ./rules/document { Document }
 import ./samples { Starter }
@@ -45,9 +44,7 @@ fn replace_with(next: Document) {
     question = "Replace {workspace.document.title}?"
     detail =
       "This browser keeps one profile at a time. To keep this one too, save it to a file first."
-    if not await dialog.confirm(question, detail: detail, accept: "Replace", is_destructive: true) {
-      return
-    }
+    if not await workspace.confirm(question, detail, "Replace", is_destructive: true) { return }
   }
 
   workspace.commit(next)

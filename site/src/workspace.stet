@@ -66,6 +66,17 @@ fn decide(decision: Decision) {
   commit(next)
 }
 
+// Asks a question about the document. A yes doesn't count if that has changed in the meantime.
+pub fn confirm(question: Str, detail: Str, accept: Str, is_destructive: Bool = false) -> Bool {
+  before = copy @document
+  is_yes =
+    await dialog.confirm(question, detail: detail, accept: accept, is_destructive: is_destructive)
+  if not is_yes { return false }
+  if @document.is_same_as(before) { return true }
+  toasts.show("Another tab has changed the profile, so nothing was done.", kind: :warning)
+  false
+}
+
 // Makes a decision, but asks first if it would overturn an earlier one.
 pub action propose(decision: Decision) {
   skip if running
@@ -75,11 +86,7 @@ pub action propose(decision: Decision) {
   if not detail.is_empty() {
     name = @draft.features[decision.feature].name
     question = "Make {name} {decision.status.name} for {decision.role.plural}?"
-    if not await dialog.confirm(question, detail: detail, accept: "Go ahead") { return }
-    if @profile != before {
-      toasts.show("Another tab has changed the profile, so nothing was done.", kind: :warning)
-      return
-    }
+    if not await confirm(question, detail, "Go ahead") { return }
   }
 
   decide(decision)

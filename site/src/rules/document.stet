@@ -15,6 +15,8 @@ pub data Document is Json {
   ticks: List<Tick> = [],
 }
 
+pub fn Document.titles(self) -> (Text, Text) { (@title, @draft_title) }
+
 // Says what's wrong if it has a title or a name that the forms would have refused.
 pub fn Document.naming_problem(self) -> Text? {
   claim (result is none)

@@ -10,7 +10,7 @@ import ./feature_form { FeatureForm }
 import ./group_form { GroupForm }
 import ./title_form { TitleForm }
 
-type Form = titles | group(GroupId, Group) | feature(FeatureId, Feature)
+type Form = titles((Text, Text)) | group(GroupId, Group) | feature(FeatureId, Feature)
 data Line { id: FeatureId, feature: Feature }
 
 var form: Form? = none
@@ -39,7 +39,7 @@ pub view DraftBoard() {
       "List what the draft standard offers. Put alternatives in one group, and say what each one needs."
     </p>
     <div class="row">
-      <button on.click={@form = :titles}>"Edit titles"</button>
+      <button on.click={@form = :titles(workspace.document.titles())}>"Edit titles"</button>
       <button class="primary" on.click={@form = :group(page.uuid(), Group { name: "" })}>
         <Icon name={icons.plus}/>"Add group"
       </button>
@@ -59,7 +59,7 @@ pub view DraftBoard() {
     }
   </div>
   match @form {
-    some(:titles) => <TitleForm on.close={@form = none}/>
+    some(:titles(titles)) => <TitleForm start={titles} on.close={@form = none}/>
     some(:group(id, group)) => <GroupForm id={id} start={group} on.close={@form = none}/>
     some(:feature(id, feature)) => <FeatureForm id={id} start={feature} on.close={@form = none}/>
     none => {}

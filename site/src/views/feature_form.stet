@@ -47,6 +47,7 @@ pub view FeatureForm(id: FeatureId, start: Feature, on.close) {
   <FormDialog
     title={if @exists { "Edit feature" } else { "New feature" }}
     problem={@problem}
+    is_outdated={workspace.draft.features.get(id) is some(now) and now != start}
     can_delete={@exists}
     on.save={save()}
     on.delete={delete()}

@@ -36,6 +36,7 @@ pub view GroupForm(id: GroupId, start: Group, on.close) {
   <FormDialog
     title={if @exists { "Edit group" } else { "New group" }}
     problem={@problem}
+    is_outdated={workspace.draft.groups.get(id) is some(now) and now != start}
     can_delete={@exists}
     on.save={save()}
     on.delete={delete()}

@@ -3,9 +3,9 @@ import ../rules/document { Document }
 import ../workspace
 import ./form_dialog { FormDialog }
 
-pub view TitleForm(on.close) {
-  var title = copy workspace.document.title
-  var draft_title = copy workspace.document.draft_title
+pub view TitleForm(start: (Text, Text), on.close) {
+  var title = copy start.0
+  var draft_title = copy start.1
   var problem: Text? = none
 
   fn save() {
@@ -24,7 +24,13 @@ pub view TitleForm(on.close) {
     on.close()
   }
 
-  <FormDialog title="Titles" problem={@problem} on.save={save()} on.close={on.close()}>
+  <FormDialog
+    title="Titles"
+    problem={@problem}
+    is_outdated={workspace.document.titles() != start}
+    on.save={save()}
+    on.close={on.close()}
+  >
     <label>"Title of the profile" <input autofocus value={edit @title}/></label>
     <label>"Title of the draft standard" <input value={edit @draft_title}/></label>
   </FormDialog>
