@@ -156,3 +156,12 @@ test "a yes to replacing one profile doesn't replace another that a second tab h
   expect other.texts(css("h1")) == ["Barns"]
   expect tab.has_text(css(".toast"), "Another tab has changed the profile")
 }
+
+test "a profile with a repeated name isn't saved to a file that couldn't be opened again" {
+  tab = open_blank_tab()
+  tab.store(:local, "document", numbered_file.replace("CoAP", "http"))
+  tab.visit("/")
+  tab.click("Save to a file")
+  expect tab.downloads().is_empty()
+  expect tab.has_text(css(".toast"), "Nothing was saved")
+}
