@@ -1,5 +1,7 @@
+import sim
 import test_tabs { BrowserTab, css, open_blank_tab, open_tab, role, wait }
 import ./helpers { status }
+import ./rules/generated { FeatureCount, any_document }
 
 with test_tabs
 
@@ -164,4 +166,31 @@ test "a profile with a repeated name isn't saved to a file that couldn't be open
   tab.click("Save to a file")
   expect tab.downloads().is_empty()
   expect tab.has_text(css(".toast"), "Nothing was saved")
+}
+
+// A browser may keep a document whose names or titles are blank or repeated.
+test "any file that's saved opens as it was, and a well-named profile is always saved" (
+  size: FeatureCount,
+  is_misnamed: Bool,
+) {
+  document = any_document(size)
+  var text = json.encode(document)
+  if is_misnamed {
+    draft = document.profile.standard.draft
+    names = draft.names(draft.in_order()) + draft.groups.values().map(group => group.name)
+    was = sim.one_of(names + [document.title, document.draft_title])
+    text = text.replace(json.encode(was), json.encode(sim.one_of(names + [" "])))
+  }
+
+  tab = open_blank_tab()
+  tab.store(:local, "document", text)
+  tab.visit("/")
+  tab.click("Save to a file")
+  if tab.downloads().first() is some(file) {
+    colleague = open_tab("/", browser: "colleague")
+    choose_file(colleague, file.text())
+    expect colleague.stored(:local, "document") == text
+  } else {
+    expect is_misnamed and tab.has_text(css(".toast"), "Nothing was saved")
+  }
 }
