@@ -6,6 +6,12 @@ import ./samples { Starter }
 import ./workspace
 
 pub fn save_to_file() {
+  // open_file would refuse it, perhaps when that file is the only copy left.
+  if workspace.naming_problem is some(problem) {
+    toasts.show("Nothing was saved. {problem} Change that first.", kind: :error, duration: 0s)
+    return
+  }
+
   workspace.download(json.pretty(json.encode(workspace.document)), "json")
 }
 
