@@ -161,3 +161,19 @@ test "a form that was left open doesn't take away a need that another tab has ad
   expect tab.has_text(role(:alert), "Another tab has changed this")
   expect tab.value("Note") == "Counts from the last restart."
 }
+
+test "a name that's pasted with a no-break space or a soft hyphen is still a repeat" {
+  tab = open_draft()
+  tab.click("Add feature to Security")
+  tab.type("Name", each("TLS\u{a0}1.3", "Certifi\u{ad}cates"))
+  tab.click("Save")
+  expect tab.is_visible("That name is already in use.")
+}
+
+test "a title can't be made of characters that don't show" {
+  tab = open_draft()
+  tab.click("Edit titles")
+  tab.type(each("Title of the profile", "Title of the draft standard"), "\u{200b}")
+  tab.click("Save")
+  expect tab.is_visible("Give each a title.")
+}
