@@ -2,7 +2,10 @@
 import unicode
 
 // Names with the same key would be taken for each other. A blank name's key is empty.
-pub fn name_key(name: Str) -> Text { unicode.name_key(name).words().list().join(" ") }
+pub fn name_key(name: Str) -> Text {
+  shown = unicode.split_where(name, unicode.is_default_ignorable).join("")
+  unicode.words(unicode.name_key(shown)).join(" ")
+}
 
 expect name_key(" \u{a0}\n") == ""
 expect name_key(" débit") == name_key("DÉBIT")

@@ -1,5 +1,6 @@
 import unicode
 import ../rules/document { Document }
+import ../rules/naming { name_key }
 import ../workspace
 import ./form_dialog { FormDialog }
 
@@ -15,7 +16,7 @@ pub view TitleForm(start: (Text, Text), on.close) {
       draft_title: unicode.trim(@draft_title),
     }
 
-    if next.title.is_empty() or next.draft_title.is_empty() {
+    if name_key(next.title).is_empty() or name_key(next.draft_title).is_empty() {
       @problem = "Give each a title."
       return
     }
