@@ -124,3 +124,16 @@ test "any pair that's drawn conforms, and is apart just if it can't talk" (size:
   expect tab.count(css(".apart")) == min(broken.size, 1) and picked.size == min(broken.size, 1)
   expect picked.all(name => names.has(name))
 }
+
+test "a pin isn't labeled like the socket that it doesn't fit" {
+  tab = open_tab("/")
+  tab.click("Draft standard")
+  for (was, signature) in [("JSON", "RSA"), ("CBOR", "ECDSA")] {
+    tab.click("Edit {was}")
+    tab.type("Name", "TLS_ECDHE_{signature}_WITH_AES_128_GCM_SHA256")
+    tab.click("Save")
+  }
+
+  tab.click("Profile")
+  expect tab.texts(css(".pin.misfit text")) != tab.texts(css(".socket.misfit text"))
+}
