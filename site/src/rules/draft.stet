@@ -118,9 +118,12 @@ pub fn Draft.naming_problem(self) -> Text? {
 
 // Numbers a feature by its place. The sign keeps a spreadsheet from reading §1.10 as 1.1.
 pub fn Draft.clause(self, id: FeatureId) -> Text {
-  group = @features[id].group
-  section = @groups.keys().find(group) else panic("every feature's group is listed")
-  "§{section + 1}.{@position(id) + 1}"
+  "{@section(@features[id].group)}.{@position(id) + 1}"
+}
+
+pub fn Draft.section(self, group: GroupId) -> Text {
+  place = @groups.keys().find(group) else panic("the group is listed")
+  "§{place + 1}"
 }
 
 // Returns a feature's place in its group, counting from 0.

@@ -67,6 +67,8 @@ view Pins(draft: Draft, band: Band) {
   <Stripe band={band} left={7 - sender_width} width={sender_width - 8}/>
   <Label
     name={draft.groups[band.group].name}
+    clause={draft.section(band.group)}
+    peers={draft.groups.values().map(group => group.name)}
     room={76}
     percent={80}
     class="band"
@@ -81,7 +83,7 @@ view Pins(draft: Draft, band: Band) {
         <path d="M-1-2.5h22v5h-22z"/>
         <path class="head" d={outline(draft, id)} transform="translate(23 0)"/>
       </g>
-      <Label name={draft.features[id].name} room={112} class="name" x="-8"/>
+      <FeatureLabel draft={draft} id={id} x={-8}/>
     </g>
   }
 }
@@ -93,9 +95,22 @@ view Sockets(draft: Draft, band: Band) {
     <g class="socket {fit(band, contact).name}" transform="translate(0 {middle(band, row)})">
       <path class="hole" d="M1-2.5h20v5h-20z"/>
       <path class="hole head" d={outline(draft, id)} transform="translate(23 0)"/>
-      <Label name={draft.features[id].name} room={112} class="name" x="42"/>
+      <FeatureLabel draft={draft} id={id} x={42}/>
     </g>
   }
+}
+
+view FeatureLabel(draft: Draft, id: FeatureId, x: Int) {
+  feature = draft.features[id]
+
+  <Label
+    name={feature.name}
+    clause={draft.clause(id)}
+    peers={draft.names(draft.members(feature.group))}
+    room={112}
+    class="name"
+    x={x}
+  />
 }
 
 type Fit = mated | misfit | spare
