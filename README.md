@@ -12,6 +12,21 @@ Chromium.
     stet prove          # proves the claims
     stet release        # writes the site to site/dist
 
+## Questions for the owner
+
+- **Should the page warn of a feature that senders must have and receivers must not?** In a group
+  that isn't essential, it doesn't. Require Batches for senders and forbid it for receivers, and it
+  may still say that any two products can talk.
+- **Should the CSV carry the warning of gaps, and say which groups are essential?** The page and the
+  Markdown do. The CSV has only the table, so a group that's all MAY seems to ask for nothing.
+- **Should a file with a blank or repeated name open, with a warning?** It's refused, even if an
+  earlier version of the page wrote it, and has to be mended in a text editor.
+- **Should a file with an unknown key be refused?** The key is ignored, so a file that's written by
+  hand and has `need` for `needs` loses those dependencies without a word.
+- **Should the page offer to download a profile that it can't read from the browser?** It shows the
+  sample, with a warning. At the first change the warning goes, and the damaged text is moved to the
+  storage key `document.unread`, which only the browser's developer tools can reach.
+
 ## Using it
 
 - **Profile** is where you set statuses. Pick a gap to see a pair that falls into it, and close it
@@ -23,7 +38,8 @@ Chromium.
   under **New** are made up.
 
 The browser keeps one profile, and **Save to a file** keeps more or passes one on. Undo (Ctrl+Z)
-goes back 200 steps, until you reload or another tab changes the profile.
+goes back 200 steps, until you reload or another tab changes the profile. If another tab changes what
+an open form or question is about, the page says so, and doesn't act on it.
 
 ## What its words mean
 
@@ -38,9 +54,12 @@ The brief leaves these open, so they're this page's choices.
 - When two decisions clash, the newer one wins. The page asks first, or tells you afterward if it
   was a new dependency that set them at odds. One that's withdrawn by that same change takes no
   older one with it.
-- No name is blank, and no two features or two groups share one, whatever their case or extra spaces.
-  A file that breaks this, or has a blank title, isn't opened. If a browser keeps such a profile
-  already, it's shown with a warning.
+- No name is blank, and no two features or two groups share one, whatever their case, their spacing
+  or any invisible characters. A file that breaks this, or has a blank title, isn't opened. If a
+  browser keeps such a profile already, it's shown with a warning, and can't be saved to a file until
+  it's mended.
+- The plugs shorten a long name. If two in one group would then look the same, each gets its clause
+  number, as do two such groups.
 - A group holds at most 12 features, since at worst the search doubles with each one.
 
 ## The rules that it keeps
@@ -57,18 +76,22 @@ panics, and only the verdict is proved to come to an end.
 | The page has a question to ask just when a decision about another feature would be withdrawn. | ripple.stet | Its wording |
 | A change to the draft withdraws a decision just when its feature has gone, or it can't stand with a newer one that's kept. Only a new dependency can cause such a clash, and there's always a notice of it. The rest stay, in order. | profile.stet, ripple.stet | The notice's wording, and that it's shown |
 | A file's decisions are accepted just when they name listed features and don't contradict each other. No requirement or ban is then lost or made up. | profile.stet | Refusing a damaged file |
-| A saved profile reads back with the same groups, features and decisions, in the same order. | profile.stet | Its titles and ticks, and the browser's own parser, storage and files |
+| A saved profile reads back with the same groups, features and decisions, in the same order. | profile.stet | Its titles and ticks, that its names pass the check for a file, and the browser's own parser, storage and files |
 | No edit gives a draft a blank or repeated name, if it had none. The check for a file finds a fault just when there is one. | draft.stet, document.stet | Which names count as blank or the same, and that opening a file runs the check |
-| Saving or moving a feature changes no other feature, and no group. | draft.stet | The order that it leaves, and deleting |
+| Saving or moving a feature changes no other feature, and no group. | draft.stet | That a valid edit is accepted, what the form hands it, the order that it leaves, and deleting |
 | Every failing pair that's found conforms, and shares nothing in its group. It's still so once it's trimmed for drawing. | verdict.stet, search.stet | The plugs, and the sentence under them |
 | No gap is missed. A profile that nothing can conform to is reported as that, and never as safe. | verdict.stet | How long the search takes |
 | A remedy closes its gap, opens no other, withdraws none of your decisions, and leaves a product that can conform for each role. A gap has one just when some feature of its group is forbidden to neither side. | remedies.stet | That it does what its button says, and their order |
 | Each feature appears exactly once per role in the checklist, with its status. | checklist.stet | Its ticks, hints and counts, and the Markdown download |
 | Each feature has exactly one row in the requirements table, with its name, its group and both statuses. | requirements.stet | Its clause numbers and needs, and the CSV and Markdown downloads |
-| A set of features is called conforming just when it meets the definition above. | product.stet | |
+| A set of features is called conforming just when it meets the definition above. | product.stet | Which features the checklist counts as ticked |
 
-One claim, in app.stet, is about the page itself: when there's a question to ask, a status button
-does nothing without a yes. Its proof rests on Stet's experimental model of a page.
+Two claims, in app.stet, are about the page itself, and rest on Stet's experimental model of a page.
+
+- When there's a question to ask, `workspace.decide` isn't called without a yes. That the status
+  buttons change the profile in no other way is only tested.
+- Every yes-or-no question is asked by `workspace.confirm`. That it ignores a yes once another tab
+  has changed the profile is only tested.
 
 These are **checked at run time**:
 
