@@ -5,7 +5,8 @@ import ../rules/naming { name_key }
 const max_squeeze_percent = 135
 
 // `peers` are the names that this one has to be told from, and its `clause` does that if the part
-// that differs is cut out. `percent` is the size of the type, compared with that of a feature's name.
+// that differs is cut out. `percent` is the size of the type, compared with that of a feature's
+// name.
 pub view Label(name: Str, clause: Str, peers: [Text], room: Int, percent: Int = 100, ...text) {
   live capacity = room * 100 / percent
   live shown = distinct_label(name, clause, peers, @capacity * max_squeeze_percent / 100)
