@@ -1,0 +1,75 @@
+import test_tabs { BrowserTab, css, open_tab, role }
+
+with test_tabs
+
+const batches = "Senders must have Batches and Offline backlog, which receivers must not have."
+
+// Every gap is closed, and the trouble is in a group that isn't essential.
+fn open_with_batches_one_sided() -> BrowserTab {
+  tab = open_tab("/")
+  for name in ["JSON", "Certificates"] {
+    for whom in ["senders", "receivers"] { tab.click("{name}: required for {whom}") }
+  }
+
+  tab.click("MQTT: required for senders")
+  tab.click("Batches: forbidden for receivers")
+  tab.click("Go ahead")
+  tab.click("Unix time: required for receivers")
+  tab
+}
+
+// Goes to each place that gives the verdict, and ends on Profile.
+fn expect_everywhere(tab: BrowserTab, warnings: [Text], is_green: Bool) {
+  for screen in ["Requirements", "Checklist"] {
+    tab.click(role(:tab, screen))
+    expect tab.texts(css("article .one-sided")) == warnings
+    expect (tab.count(css(".assurance.success")) == 1) == is_green
+  }
+
+  tab.click("Download Markdown")
+  markdown = (tab.downloads().last() else panic("it was downloaded")).text()
+  expect markdown.lines().filter_map(line => line.strip_prefix("> "))[1..].map(line => "{line}")
+    == warnings
+
+  tab.click(role(:tab, "Profile"))
+  expect tab.texts(css(".bench .one-sided")) == warnings
+  expect tab.texts(css(".tally [role=status] .one-sided")) == warnings
+  expect (tab.count(css(".bench h2.good")) == 1) == is_green
+}
+
+test "the all clear isn't green while senders must have what receivers must not" {
+  tab = open_with_batches_one_sided()
+  expect tab.texts(css(".bench h2")) == ["Any two conforming products can talk"]
+  expect tab.count(css(".plugs")) == 1 and tab.count(css(".apart")) == 0
+  expect_everywhere(tab, [batches], is_green: false)
+}
+
+test "the warning goes when the ban does, and Undo brings it back" {
+  tab = open_with_batches_one_sided()
+  tab.click("Batches: optional for receivers")
+  expect_everywhere(tab, [], is_green: true)
+  tab.click("Undo")
+  expect_everywhere(tab, [batches], is_green: false)
+}
+
+test "the warning is given beside gaps too, and for no other pair of statuses" {
+  tab = open_tab("/")
+  tab.click("New")
+  tab.click("Sample: invoices")
+  tab.click("Reverse charge: forbidden for senders")
+  expect_everywhere(tab, [], is_green: false)
+
+  tab.click("Disputes: required for senders")
+  tab.click("UBL: forbidden for receivers")
+  expect tab.count(css("dialog")) == 0
+  expect tab.texts(css(".gaps button")) == ["Syntax", "Delivery", "Party ID"]
+  warning = "Senders must have UBL and Disputes, which receivers must not have."
+  expect_everywhere(tab, [warning], is_green: false)
+}
+
+test "the warning is printed" {
+  tab = open_with_batches_one_sided()
+  tab.click(role(:tab, each("Profile", "Requirements", "Checklist")))
+  tab.set_printing(true)
+  expect tab.is_visible(batches)
+}
