@@ -78,3 +78,15 @@ pub fn any_document(size: FeatureCount) -> Document {
 
   document
 }
+
+// Decisions that are made at random seldom set the two roles against each other.
+pub fn any_lopsided_document(size: FeatureCount) -> Document {
+  var document = any_document(size)
+  for _ in 0..Sim.below(min(size, 3) + 1) {
+    feature = any_feature(document.profile.standard.draft)
+    document.profile.decide(Decision { role: :sender, feature, status: :required })
+    document.profile.decide(Decision { role: :receiver, feature, status: :forbidden })
+  }
+
+  document
+}

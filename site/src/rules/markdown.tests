@@ -1,6 +1,6 @@
 import ./fixtures { small_profile }
-import ./generated { FeatureCount, any_document }
-import ./model { keyword, model_table, needs_of, on_one_line }
+import ./generated { FeatureCount, any_document, any_lopsided_document }
+import ./model { keyword, model_table, model_warnings, needs_of, on_one_line }
 
 expect escaped("A|B\n<i>*") == `A\|B \<i>\*`
 
@@ -86,4 +86,15 @@ test "each role's checklist has each feature once, under its group" (
     expect lines[at].starts_with(markup)
     expect read_cells(lines[at][markup.size..]) == on_one_line([words])
   }
+}
+
+test "the verdict is followed by the warning, just when a feature is one-sided" (
+  size: FeatureCount,
+) {
+  document = any_lopsided_document(size)
+  blocks = to_markdown(document).split_text("\n\n").list()
+  end = blocks.find("## Requirements") else panic("there's a table")
+  expect blocks[2..end].all(block => block.starts_with("> "))
+  expect blocks[3..end].flat_map(block => read_cells(block[2..]) else ["markup"])
+    == model_warnings(document.profile)
 }

@@ -30,13 +30,14 @@ pub fn model_table(profile: Profile) -> List<List<Text>> {
 
 pub fn needs_of(profile: Profile, id: Text) -> Text {
   features = profile.standard.draft.features
-  var text = ""
-  for place, need in features[id].needs {
-    if place > 0 {
-      text.add(if place + 1 == features[id].needs.size { " and " } else { ", " })
-    }
+  in_words(features[id].needs.map(need => features[need].name))
+}
 
-    text.add(features[need].name)
+fn in_words(names: [Text]) -> Text {
+  var text = ""
+  for place, name in names {
+    if place > 0 { text.add(if place + 1 == names.size { " and " } else { ", " }) }
+    text.add(name)
   }
 
   text
@@ -44,3 +45,10 @@ pub fn needs_of(profile: Profile, id: Text) -> Text {
 
 // The page and the Markdown both show a line break as a space.
 pub fn on_one_line(cells: [Text]) -> List<Text> { cells.map(cell => cell.replace("\n", " ")) }
+
+// Returns the warning that goes with the verdict, if there is one, as the page would show it.
+pub fn model_warnings(profile: Profile) -> List<Text> {
+  names = model_table(profile).filter(row => row[3..5] == ["MUST", "MUST NOT"]).map(row => row[1])
+  if names.is_empty() { return [] }
+  on_one_line(["Senders must have {in_words(names)}, which receivers must not have."])
+}

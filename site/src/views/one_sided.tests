@@ -1,4 +1,8 @@
 import test_tabs { BrowserTab, css, open_tab, role }
+import ../helpers { open_document }
+import ../rules/generated { FeatureCount, any_lopsided_document }
+import ../rules/model { model_warnings }
+import ../rules/verdict { judge }
 
 with test_tabs
 
@@ -72,4 +76,21 @@ test "the warning is printed" {
   tab.click(role(:tab, each("Profile", "Requirements", "Checklist")))
   tab.set_printing(true)
   expect tab.is_visible(batches)
+}
+
+test "any verdict comes with the warning that's due, and is green only if there's none" (
+  size: FeatureCount,
+) {
+  document = any_lopsided_document(size)
+  warnings = model_warnings(document.profile)
+  is_checked = not document.profile.standard.draft.essential_groups().is_empty()
+  is_green = is_checked and judge(document.profile) is :sound(_) and warnings.is_empty()
+
+  tab = open_document(document)
+  expect tab.texts(css(".bench .one-sided")) == warnings
+  expect (tab.count(css(".bench h2.good")) == 1) == is_green
+  if is_checked { expect tab.texts(css(".tally .one-sided")) == warnings }
+  tab.click(role(:tab, "Checklist"))
+  expect tab.texts(css("article .one-sided")) == warnings
+  expect (tab.count(css(".assurance.success")) == 1) == is_green
 }
