@@ -14,9 +14,6 @@ Chromium.
 
 ## Questions for the owner
 
-- **Should the page warn of a feature that senders must have and receivers must not?** In a group
-  that isn't essential, it doesn't. Require Batches for senders and forbid it for receivers, and it
-  may still say that any two products can talk.
 - **Should the CSV carry the warning of gaps, and say which groups are essential?** The page and the
   Markdown do. The CSV has only the table, so a group that's all MAY seems to ask for nothing.
 - **Should a file with a blank or repeated name open, with a warning?** It's refused, even if an
@@ -43,13 +40,17 @@ an open form or question is about, the page says so, and doesn't act on it.
 
 ## What its words mean
 
-The brief leaves these open, so they're this page's choices.
+The brief leaves these open. They're this page's choices, which the owner has accepted.
 
 - A product *conforms* if it has all that's required for its role, nothing that's forbidden, all
   that its own features need, and something from each *essential* group.
 - Two products *can talk* if they share a feature in every essential group. That supposes that they
   can find the one they share, by negotiation or by being configured.
 - A *gap* is an essential group in which some conforming pair shares nothing.
+- A feature is *one-sided* if it's required for senders and forbidden for receivers, directly or
+  through needs, in any group. That's allowed, and changes neither the verdict nor the plugs. But a
+  warning names those features, in the table's order, wherever the verdict is shown, printed or
+  downloaded, and the verdict isn't green.
 - A feature's needs apply within one role, and features may need each other in a circle.
 - When two decisions clash, the newer one wins. The page asks first, or tells you afterward if it
   was a new dependency that set them at odds. One that's withdrawn by that same change takes no
@@ -81,6 +82,7 @@ panics, and only the verdict is proved to come to an end.
 | Saving or moving a feature changes no other feature, and no group. | draft.stet | That a valid edit is accepted, what the form hands it, the order that it leaves, and deleting |
 | Every failing pair that's found conforms, and shares nothing in its group. It's still so once it's trimmed for drawing. | verdict.stet, search.stet | The plugs, and the sentence under them |
 | No gap is missed. A profile that nothing can conform to is reported as that, and never as safe. | verdict.stet | How long the search takes |
+| Each one-sided feature is found once, and no other. There's a warning just when there is one. | one_sided.stet | Its wording and order, that it's beside each verdict, and the verdict's color |
 | A remedy closes its gap, opens no other, withdraws none of your decisions, and leaves a product that can conform for each role. A gap has one just when some feature of its group is forbidden to neither side. | remedies.stet | That it does what its button says, and their order |
 | Each feature appears exactly once per role in the checklist, with its status. | checklist.stet | Its ticks, hints and counts, and the Markdown download |
 | Each feature has exactly one row in the requirements table, with its name, its group and both statuses. | requirements.stet | Its clause numbers and needs, and the CSV and Markdown downloads |

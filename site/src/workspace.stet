@@ -6,6 +6,7 @@ import widgets/dialog
 import widgets/toasts
 import ./rules/document { Document, Tick }
 import ./rules/draft { Draft, FeatureId }
+import ./rules/one_sided { one_sided_warning }
 import ./rules/profile { Decision, Role }
 import ./rules/remedies { Remedy }
 import ./rules/ripple { casualties, objection, ripple }
@@ -32,6 +33,8 @@ pub live profile = @document.profile
 pub live draft = @profile.standard.draft
 pub live verdict = judge(@profile)
 pub live has_essentials = not @draft.essential_groups().is_empty()
+pub live warning = one_sided_warning(@profile)
+pub live is_all_clear = @has_essentials and @verdict is :sound(_) and @warning is none
 pub live is_unreadable = @saved.is_unreadable
 pub live naming_problem = @document.naming_problem()
 pub live can_undo = @history.can_undo()

@@ -1,6 +1,7 @@
 // The whole profile as a Markdown document, for a working group's repository or its minutes.
 import ./checklist { checklist }
 import ./document { Document }
+import ./one_sided { one_sided_warning }
 import ./profile { Profile, Role }
 import ./requirements { headings, requirements }
 import ./verdict { judge }
@@ -13,10 +14,13 @@ pub fn to_markdown(document: Document) -> Text {
     "# {escaped(document.title)}",
     "A profile of {escaped(document.draft_title)}.",
     "> {escaped(assurance(draft, judge(profile)))}",
+  ]
+  if one_sided_warning(profile) is some(warning) { blocks.push("> {escaped(warning)}") }
+  blocks.append([
     "## Requirements",
     escaped(conformance_clause(draft)),
     requirements_table(profile),
-  ]
+  ])
   for role in Role.all { blocks.append(checklist_blocks(profile, role)) }
   "{blocks.join("\n\n")}\n"
 }

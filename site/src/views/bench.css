@@ -13,6 +13,7 @@
 h2 { display: flex; align-items: center; gap: 0.6rem; margin: 0 1.25rem 0.4rem; color: white; font-size: 1.35rem; }
 h2 :global(svg) { flex: none; color: #ff9c92; }
 .good :global(svg) { color: #9af0bd; }
+.bench :global(.one-sided) { margin: 0.6rem 1.25rem; }
 
 .gaps { display: flex; flex-wrap: wrap; align-items: center; gap: 0.35rem; margin: 0.6rem 1.25rem; font-size: 0.8rem; }
 .gaps span { color: #aab5c7; }
@@ -24,8 +25,8 @@ h2 :global(svg) { flex: none; color: #ff9c92; }
 .finding { margin: 0.6rem 1.25rem 0; }
 .finding b { color: var(--plug); }
 .next { --gap: 0.5rem; margin: 1rem 1.25rem 0; }
-.next button { background: #9af0bd; color: var(--bench); }
-.next button:hover { background: #c2f7d7; }
+.next.good button { background: #9af0bd; color: var(--bench); }
+.next.good button:hover { background: #c2f7d7; }
 
 /* On a phone, the cables are cropped to keep the labels legible. */
 @media (width < 32rem) {

@@ -7,6 +7,7 @@ import ../rules/search { Pair, trimmed }
 import ../rules/verdict { Gap }
 import ../rules/wording { listing }
 import ../workspace
+import ./one_sided { OneSidedWarning }
 import ./plugs { Plugs }
 import ./remedy_list { RemedyList }
 
@@ -28,6 +29,7 @@ pub view Bench() {
       <Evidence/>
     } else {
       <h2>"There’s nothing to check yet"</h2>
+      <OneSidedWarning/>
       <p class="finding">
         "Add an essential group under Draft standard, and the plugs will appear."
       </p>
@@ -38,6 +40,7 @@ pub view Bench() {
 // The plugs are drawn in one place for every verdict, so that they slide when it changes.
 view Evidence() {
   <Headline/>
+  <OneSidedWarning/>
   if @gap is some(gap) { <GapPicker current={gap.group}/> }
   if @pair is some(pair) {
     <div class="frame">
@@ -54,7 +57,7 @@ view Evidence() {
 }
 
 view Headline() {
-  <h2 class.good={workspace.verdict is :sound(_)}>
+  <h2 class.good={workspace.is_all_clear}>
     match workspace.verdict {
       :leaky(_) => {
         <Icon name={icons.unplug}/> "These two conform, and can’t talk"
@@ -98,7 +101,7 @@ view SoundFinding() {
     "Whichever options their makers pick, a sender and a receiver share a feature in every "
     "essential group. These two have nothing to spare, and they still fit."
   </p>
-  <div class="next row">
+  <div class="next row" class.good={workspace.is_all_clear}>
     <button on.click={workspace.show(:requirements)}>"See the requirements"</button>
     <button on.click={workspace.show(:checklist)}>"See the checklist"</button>
   </div>

@@ -2,6 +2,7 @@
 import ../workspace
 import ./bench { Bench }
 import ./group_card { GroupCard }
+import ./one_sided { OneSidedWarning }
 
 pub view Editor() {
   <div class="editor">
@@ -22,13 +23,16 @@ pub view Editor() {
 // reader.
 view Tally() {
   <div class="tally dark">
-    <span role="status">
-      match workspace.verdict {
-        :leaky(gaps) => "{gaps.size.with_noun("gap", "gaps")} left"
-        :sound(_) => "No gaps left"
-        :unbuildable(role) => "No {role.name} can conform"
-      }
-    </span>
+    <div role="status">
+      <span>
+        match workspace.verdict {
+          :leaky(gaps) => "{gaps.size.with_noun("gap", "gaps")} left"
+          :sound(_) => "No gaps left"
+          :unbuildable(role) => "No {role.name} can conform"
+        }
+      </span>
+      <OneSidedWarning/>
+    </div>
     <button class="link" on.click={Window.scroll_into_view("bench")}>"Show the plugs"</button>
   </div>
 }

@@ -78,6 +78,20 @@ test "the warning is printed" {
   expect tab.is_visible(batches)
 }
 
+test "on a phone, the warning stays in sight with the count of gaps, and leaves room to work" {
+  tab = open_with_batches_one_sided()
+  tab.resize(360, 400)
+  for name in ["WebSocket", "CoAP", "Signed readings", "Shared keys", "Calendar time", "Uptime"] {
+    tab.click("{name}: required for senders")
+    tab.click("{name}: forbidden for receivers")
+  }
+
+  tally = tab.bounding_box(css(".tally"))
+  expect 0.0 <= tally.y and tally.y + tally.height < 160.0
+  expect tab.has_text(css(".tally"), "Signed readings, which receivers must not have.")
+  expect not tab.overflows_horizontally(css("html"))
+}
+
 test "any verdict comes with the warning that's due, and is green only if there's none" (
   size: FeatureCount,
 ) {

@@ -3,10 +3,9 @@ import icons { Icon }
 import ../rules/markdown { to_markdown }
 import ../rules/wording { assurance }
 import ../workspace
+import ./one_sided { OneSidedWarning }
 
 pub view Report(title: Str, buttons: view(), children: view()) {
-  live is_assured = workspace.has_essentials and workspace.verdict is :sound(_)
-
   <article class="sheet">
     <header>
       <h2>{title}</h2>
@@ -18,9 +17,10 @@ pub view Report(title: Str, buttons: view(), children: view()) {
         <button on.click={Window.print()}><Icon name={icons.printer}/>"Print"</button>
       </div>
     </header>
-    <p class="assurance alert" class.success={@is_assured} class.warning={not @is_assured}>
+    <p class="assurance alert" class.success={workspace.is_all_clear} class.warning={not workspace.is_all_clear}>
       {assurance(workspace.draft, workspace.verdict)}
     </p>
+    <OneSidedWarning/>
     children()
   </article>
 }
