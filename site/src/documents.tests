@@ -194,3 +194,41 @@ test "any file that's saved opens as it was, and a well-named profile is always 
     expect is_misnamed and tab.has_text(css(".toast"), "Nothing was saved")
   }
 }
+
+const exi_file = `{"title":"T","draft_title":"D","profile":{"draft":{`
+  + `"groups":{"g":{"name":"Encoding"}},`
+  + `"features":{"a":{"name":"XML","group":"g"},"b":{"name":"EXI","group":"g","needs":["a"]}}},`
+  + `"decisions":[]}}`
+
+test "a file with a key that the format doesn't have is refused, and the key is named" {
+  (was, now, key) = each(
+    (`"needs"`, `"need"`, "need"),
+    (`"Encoding"`, `"Encoding","essential":false`, "essential"),
+    (`"needs":["a"]`, `"need":["a"],"need":["b"]`, "need"),
+  )
+  tab = open_tab("/")
+  choose_file(tab, exi_file.replace(was, now))
+  expect tab.texts(css("h1")) == ["Cold Chain Profile"] and tab.is_disabled("Undo")
+  expect tab.has_text(css(".toast"), "“{key}”")
+}
+
+test "a file may leave out a key that has a default, give null for an empty one, and use any id" {
+  (was, now) = each(
+    (`"T"`, `"T"`),
+    (`"XML"`, `"XML","note":null,"needs":null`),
+    (`"T"`, `"T","ticks":null`),
+    (`"a"`, `"need"`),
+    (`"g"`, `"name"`),
+    (`{"title"`, "\u{feff}\{\"title\""),
+  )
+  tab = open_tab("/")
+  choose_file(tab, exi_file.replace(was, now))
+  expect tab.texts(css("h1")) == ["T"] and tab.texts(css(".needs")) == ["needs XML"]
+}
+
+test "a profile that the browser keeps is loaded whatever other keys it has" {
+  tab = open_blank_tab()
+  tab.store(:local, "document", exi_file.replace(`"needs"`, `"need"`))
+  tab.visit("/")
+  expect tab.texts(css("h1")) == ["T"] and tab.count(role(:alert)) == 0
+}
