@@ -232,3 +232,48 @@ test "a profile that the browser keeps is loaded whatever other keys it has" {
   tab.visit("/")
   expect tab.texts(css("h1")) == ["T"] and tab.count(role(:alert)) == 0
 }
+
+// Returns the path and the keys of each object, but for the two whose keys are ids.
+fn records_in(node: json.Node, path: List<Text>) -> List<(List<Text>, List<Text>)> {
+  var found = List<(List<Text>, List<Text>)>()
+  if node.as_object() is some(members) {
+    is_by_id = path.size == 3 and path[1] == "draft"
+    if not is_by_id { found.push((path, members.map(member => "{member.name}"))) }
+    for member in members {
+      found.append(records_in(member.value, path + ["{member.name}"]))
+    }
+  }
+
+  var index = 0
+  for item in node.as_list() else json.no_items {
+    found.append(records_in(item, path + ["{index}"]))
+    index += 1
+  }
+
+  found
+}
+
+test "any key that's added or misspelled, at any depth, is refused by name" (
+  size: FeatureCount,
+  is_misspelled: Bool,
+) {
+  var file = json.parse(json.encode(any_document(size))).tree()
+  records = records_in(file.root(), [])
+  (path, keys) = sim.one_of(records)
+  var stray = ""
+  if is_misspelled {
+    meant = sim.one_of(keys)
+    stray = sim.one_of([meant.upper_ascii(), "{meant}_", meant.first_bytes(meant.size - 1)])
+    expect file.put_at(path + [stray], file.remove_at(path + [meant]) else panic("it's there"))
+  } else {
+    // A key that belongs somewhere else is as wrong as one that belongs nowhere.
+    others = records.flat_map(record => record.1) + ["standard", "", "__proto__", "a \"b\".é"]
+    stray = sim.one_of(others.filter(key => not keys.has(key)))
+    expect file.put_at(path + [stray], if Sim.below(2) == 0 { :null } else { :bool(false) })
+  }
+
+  tab = open_tab("/")
+  choose_file(tab, file.json())
+  expect tab.stored(:local, "document") is none
+  expect tab.has_text(css(".toast"), "“{stray}”")
+}
