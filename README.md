@@ -18,8 +18,6 @@ Chromium.
   Markdown do. The CSV has only the table, so a group that's all MAY seems to ask for nothing.
 - **Should a file with a blank or repeated name open, with a warning?** It's refused, even if an
   earlier version of the page wrote it, and has to be mended in a text editor.
-- **Should a file with an unknown key be refused?** The key is ignored, so a file that's written by
-  hand and has `need` for `needs` loses those dependencies without a word.
 - **Should the page offer to download a profile that it can't read from the browser?** It shows the
   sample, with a warning. At the first change the warning goes, and the damaged text is moved to the
   storage key `document.unread`, which only the browser's developer tools can reach.
@@ -59,6 +57,9 @@ The brief leaves these open. They're this page's choices, which the owner has ac
   or any invisible characters. A file that breaks this, or has a blank title, isn't opened. If a
   browser keeps such a profile already, it's shown with a warning, and can't be saved to a file until
   it's mended.
+- A file with a key that the format doesn't have, at any depth, isn't opened, and the page names the
+  key. Ids are free, and a key that has a default may be left out. In the profile that the browser
+  keeps, such a key is ignored.
 - The plugs shorten a long name. If two in one group would then look the same, each gets its clause
   number, as do two such groups.
 - A group holds at most 12 features, since at worst the search doubles with each one.
@@ -76,8 +77,8 @@ panics, and only the verdict is proved to come to an end.
 | A feature gets the status that you choose. That withdraws just the decisions that can't stand with it, and none about the other role. | profile.stet | The notice of what else changed |
 | The page has a question to ask just when a decision about another feature would be withdrawn. | ripple.stet | Its wording |
 | A change to the draft withdraws a decision just when its feature has gone, or it can't stand with a newer one that's kept. Only a new dependency can cause such a clash, and there's always a notice of it. The rest stay, in order. | profile.stet, ripple.stet | The notice's wording, and that it's shown |
-| A file's decisions are accepted just when they name listed features and don't contradict each other. No requirement or ban is then lost or made up. | profile.stet | Refusing a damaged file |
-| A saved profile reads back with the same groups, features and decisions, in the same order. | profile.stet | Its titles and ticks, that its names pass the check for a file, and the browser's own parser, storage and files |
+| A file's decisions are accepted just when they name listed features and don't contradict each other. No requirement or ban is then lost or made up. | profile.stet | Refusing a damaged file, or an unknown key |
+| A saved profile reads back with the same groups, features and decisions, in the same order. | profile.stet | Its titles and ticks, that its names and keys pass the checks for a file, and the browser's own parser, storage and files |
 | No edit gives a draft a blank or repeated name, if it had none. The check for a file finds a fault just when there is one. | draft.stet, document.stet | Which names count as blank or the same, and that opening a file runs the check |
 | Saving or moving a feature changes no other feature, and no group. | draft.stet | That a valid edit is accepted, what the form hands it, the order that it leaves, and deleting |
 | Every failing pair that's found conforms, and shares nothing in its group. It's still so once it's trimmed for drawing. | verdict.stet, search.stet | The plugs, and the sentence under them |

@@ -2,6 +2,7 @@
 import json
 import widgets/toasts
 import ./rules/document { Document }
+import ./rules/file_keys { key_problem }
 import ./samples { Starter }
 import ./workspace
 
@@ -23,17 +24,21 @@ pub action open_file(file: File) {
     return
   }
 
-  document = json.decode<Document>(text) catch problem {
+  document = {
+    // This comes first, since json.decode would report a misspelled key as one that's missing.
+    if key_problem(text) is some(problem) { return refuse_file(problem) }
+    json.decode<Document>(text)
+  } catch problem {
     toasts.show("That file isn’t a profile: {problem}", kind: :error, duration: 0s)
     return
   }
 
-  if document.naming_problem() is some(problem) {
-    toasts.show("That file can’t be opened. {problem}", kind: :error, duration: 0s)
-    return
-  }
-
+  if document.naming_problem() is some(problem) { return refuse_file(problem) }
   await replace_with(document)
+}
+
+fn refuse_file(problem: Str) {
+  toasts.show("That file can’t be opened. {problem}", kind: :error, duration: 0s)
 }
 
 pub action start_from(starter: Starter) {
