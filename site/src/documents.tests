@@ -277,3 +277,23 @@ test "any key that's added or misspelled, at any depth, is refused by name" (
   expect tab.stored(:local, "document") is none
   expect tab.has_text(css(".toast"), "“{stray}”")
 }
+
+test "a need that a file lists twice is named once, and a feature never needs itself" {
+  tab = open_tab("/")
+  choose_file(tab, exi_file.replace(`["a"]`, `["b","a","a"]`))
+  expect tab.texts(css(".needs")) == ["needs XML"]
+  tab.click(role(:tab, "Draft standard"))
+  expect tab.texts(css(".line small")) == ["needs XML"]
+
+  tab.click(role(:tab, "Requirements"))
+  expect tab.texts(css("tbody tr:has(strong) td:last-child")) == ["", "XML"]
+  tab.click("Download CSV")
+  expect tab.downloads()[0].text().lines()[2] == "§1.2,EXI,Encoding,MAY,MAY,XML"
+  tab.click("Download Markdown")
+  expect tab.downloads()[1].text().lines().filter(line => line.contains("** EXI"))
+    == List.filled(2, "- [ ] **MAY** EXI, which needs XML")
+
+  tab.click(role(:tab, "Checklist"))
+  tab.click("Sender MAY have EXI")
+  expect tab.texts(css("label small")) == ["Still needs XML", "Needs XML"]
+}
