@@ -24,7 +24,8 @@ fn shuffled(items: [Text]) -> List<Text> {
   mixed
 }
 
-// Groups may be empty, and needs may be shared or circular.
+// Groups may be empty, and needs may be shared or circular. As in a file that's written by hand, a
+// feature may list a need twice, or list itself.
 pub fn any_draft(size: FeatureCount) -> Draft {
   var draft = Draft()
   groups = shuffled(ids)[..1 + Sim.below(1 + size / 3)]
@@ -46,7 +47,8 @@ pub fn add_any_needs(edit draft: Draft, count: Int) {
   for _ in 0..count {
     (id, need) = (any_feature(draft), any_feature(draft))
     var feature = copy draft.features[id]
-    if need != id and not feature.needs.has(need) { feature.needs.push(need) }
+    feature.needs.push(need)
+    if Sim.below(4) == 3 { feature.needs.push(sim.one_of(feature.needs + [id])) }
     draft.put_feature(id, feature)
   }
 }

@@ -72,7 +72,8 @@ test "each role's checklist has each feature once, under its group" (
     wanted.push(("### ", group.name + if group.is_essential { " (at least one)" } else { "" }))
     for id, feature in draft.features {
       if feature.group != group_id { continue }
-      needs = if feature.needs.is_empty() { "" } else { ", which needs {needs_of(profile, id)}" }
+      names = needs_of(profile, id)
+      needs = if names.is_empty() { "" } else { ", which needs {names}" }
       wanted.push(("- [ ] **{keyword(profile, role, id)}** ", feature.name + needs))
     }
   }

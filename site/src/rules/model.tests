@@ -28,10 +28,18 @@ pub fn model_table(profile: Profile) -> List<List<Text>> {
   rows
 }
 
-pub fn needs_of(profile: Profile, id: Text) -> Text {
+// Each is named once, where it's first listed, and the feature itself never is.
+pub fn need_names(profile: Profile, id: Text) -> List<Text> {
   features = profile.standard.draft.features
-  in_words(features[id].needs.map(need => features[need].name))
+  var names = List<Text>()
+  for place, need in features[id].needs {
+    if need != id and features[id].needs.find(need) == place { names.push(features[need].name) }
+  }
+
+  names
 }
+
+pub fn needs_of(profile: Profile, id: Text) -> Text { in_words(need_names(profile, id)) }
 
 fn in_words(names: [Text]) -> Text {
   var text = ""

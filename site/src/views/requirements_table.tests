@@ -70,7 +70,7 @@ test "the table can be filtered by a role's status" {
   expect tab.texts(css("tbody strong")) == ["XML", "EXI"]
 }
 
-test "any profile's table shows each feature once, with its clause and statuses" (
+test "any profile's table shows each feature once, with its clause, statuses and needs" (
   size: FeatureCount,
 ) {
   document = any_document(size)
@@ -79,5 +79,6 @@ test "any profile's table shows each feature once, with its clause and statuses"
   rows = model_table(document.profile)[1..].map(row => on_one_line(row))
   expect tab.texts(css("tbody tr:has(strong) td:first-child")) == rows.map(row => row[0])
   expect tab.texts(css("tbody strong")) == rows.map(row => row[1])
+  expect tab.texts(css("tbody tr:has(strong) td:last-child")) == rows.map(row => row[5])
   expect tab.texts(css("tbody .keyword")) == rows.flat_map(row => [row[3], row[4]])
 }
