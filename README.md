@@ -49,7 +49,9 @@ The brief leaves these open. They're this page's choices, which the owner has ac
   through needs, in any group. That's allowed, and changes neither the verdict nor the plugs. But a
   warning names those features, in the table's order, wherever the verdict is shown, printed or
   downloaded, and the verdict isn't green.
-- A feature's needs apply within one role, and features may need each other in a circle.
+- A feature's needs apply within one role, and features may need each other in a circle. A file may
+  list a need twice, or have a feature need itself. Every screen and download names each need once,
+  in the order first listed, and never the feature itself.
 - When two decisions clash, the newer one wins. The page asks first, or tells you afterward if it
   was a new dependency that set them at odds. One that's withdrawn by that same change takes no
   older one with it.
@@ -85,6 +87,7 @@ panics, and only the verdict is proved to come to an end.
 | No gap is missed. A profile that nothing can conform to is reported as that, and never as safe. | verdict.stet | How long the search takes |
 | Each one-sided feature is found once, and no other. There's a warning just when there is one. | one_sided.stet | Its wording and order, that it's beside each verdict, and the verdict's color |
 | A remedy closes its gap, opens no other, withdraws none of your decisions, and leaves a product that can conform for each role. A gap has one just when some feature of its group is forbidden to neither side. | remedies.stet | That it does what its button says, and their order |
+| The needs to show for a feature are those that it lists, each once, and never itself. | draft.stet | Their order, and that each screen and download uses them |
 | Each feature appears exactly once per role in the checklist, with its status. | checklist.stet | Its ticks, hints and counts, and the Markdown download |
 | Each feature has exactly one row in the requirements table, with its name, its group and both statuses. | requirements.stet | Its clause numbers and needs, and the CSV and Markdown downloads |
 | A set of features is called conforming just when it meets the definition above. | product.stet | Which features the checklist counts as ticked |

@@ -18,6 +18,16 @@ pub data Feature is Json {
   needs: List<FeatureId> = [],
 }
 
+// A file may list a need twice, or have a feature need itself, so show these in place of `needs`.
+// `id` is the feature's own.
+pub fn Feature.distinct_needs(self, id: FeatureId) -> List<FeatureId> {
+  claim every need: FeatureId {
+    result.count_of(need) == if need != id and @needs.has(need) { 1 } else { 0 }
+  }
+
+  Set.of(@needs).keys().filter(need => need != id)
+}
+
 pub type Draft {
   pub readonly groups: Map<GroupId, Group>,
   pub readonly features: Map<FeatureId, Feature>,

@@ -46,12 +46,8 @@ fn checklist_blocks(profile: Profile, role: Role) -> List<Text> {
     )
     lines = section.items.map(item => {
       feature = draft.features[item.feature]
-      needs = if feature.needs.is_empty() {
-        ""
-      } else {
-        ", which needs {listing(draft.names(feature.needs))}"
-      }
-
+      names = draft.names(feature.distinct_needs(item.feature))
+      needs = if names.is_empty() { "" } else { ", which needs {listing(names)}" }
       "- [ ] **{item.status.keyword}** {escaped(feature.name + needs)}"
     })
 

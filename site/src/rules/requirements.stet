@@ -42,7 +42,7 @@ fn requirement(profile: Profile, id: FeatureId) -> Requirement {
     group: draft.groups[feature.group].name,
     sender: profile.status(:sender, id),
     receiver: profile.status(:receiver, id),
-    needs: listing(draft.names(feature.needs)),
+    needs: listing(draft.names(feature.distinct_needs(id))),
   }
 }
 

@@ -51,6 +51,7 @@ view RoleChecklist(role: Role) {
 
 view Line(role: Role, item: Item, ticked: Product) {
   feature = workspace.draft.features[item.feature]
+  needs = feature.distinct_needs(item.feature)
 
   <label>
     <input
@@ -65,7 +66,7 @@ view Line(role: Role, item: Item, ticked: Product) {
       some(:not_allowed) => <small class="fault">"Take this out"</small>
       some(:lacks(unmet)) => <small class="fault">"Still needs {names(unmet)}"</small>
       some(:missing) => <small class="pending">"To do"</small>
-      none => if not feature.needs.is_empty() { <small>"Needs {names(feature.needs)}"</small> }
+      none => if not needs.is_empty() { <small>"Needs {names(needs)}"</small> }
     }
   </label>
 }

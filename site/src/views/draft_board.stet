@@ -91,12 +91,14 @@ view GroupColumn(id: GroupId, group: Group, children: view()) {
 }
 
 view FeatureLine(id: FeatureId, feature: Feature) {
+  needs = feature.distinct_needs(id)
+
   <div class="line">
     <span>
       <strong>{feature.name}</strong>
-      if not feature.needs.is_empty() {
+      if not needs.is_empty() {
         " "
-        <small class="muted">"needs {listing(workspace.draft.names(feature.needs))}"</small>
+        <small class="muted">"needs {listing(workspace.draft.names(needs))}"</small>
       }
     </span>
     <EditButton label="Edit {feature.name}" on.click={@form = :feature(id, feature)}/>

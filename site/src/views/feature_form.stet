@@ -7,8 +7,7 @@ import ../workspace
 import ./form_dialog { FormDialog }
 
 pub view FeatureForm(id: FeatureId, start: Feature, on.close) {
-  // A file may have listed a need twice.
-  var feature = Feature { ..start, needs: Set.of(start.needs).keys() }
+  var feature = Feature { ..start, needs: start.distinct_needs(id) }
   var search = ""
   var problem: Text? = none
   live exists = workspace.draft.features.has(id)

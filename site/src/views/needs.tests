@@ -31,5 +31,5 @@ test "each screen names a feature's needs once, as they're first listed, and nev
   tab.click(role(:tab, "Draft standard"))
   expect tab.texts(css(".line small")) == lists.map(list => "needs {list}")
   tab.click("Edit {profile.standard.draft.features[id].name.replace("\n", " ")}")
-  expect tab.texts(css(".chip")) == on_one_line(need_names(profile, id))
+  expect tab.texts(css(".chip")) == on_one_line(need_names(profile, id)).map(name => "{name} ×")
 }
