@@ -30,3 +30,10 @@ test "no screen panics under random use" {
   tab.click(role(:tab, each("Profile", "Requirements", "Checklist", "Draft standard")))
   tab.run_random_steps(40)
 }
+
+test "the background reaches the bottom of the window on Draft standard" {
+  tab = open_tab("/")
+  tab.resize(1366, 850)
+  tab.click(role(:tab, "Draft standard"))
+  expect tab.bounding_box(css("body")).height >= 850.0
+}
