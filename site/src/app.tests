@@ -1,4 +1,6 @@
 import test_tabs { css, open_tab, role }
+import ./helpers { open_document }
+import ./samples { Starter }
 
 with test_tabs
 
@@ -36,4 +38,18 @@ test "the background reaches the bottom of the window on Draft standard" {
   tab.resize(1366, 850)
   tab.click(role(:tab, "Draft standard"))
   expect tab.bounding_box(css("body")).height >= 850.0
+}
+
+test "the background fills any window on every screen, however little is on it" {
+  set_time_limit(120s)
+  tab = open_document(each(Starter.blank, Starter.cold_chain).document())
+  for screen in Screen.all {
+    tab.click(role(:tab, screen.title))
+    for (width, height) in [(360, 740), (1366, 850), (2560, 3000)] {
+      tab.resize(width, height)
+      body = tab.bounding_box(css("body"))
+      expect body.x <= 0.0 and body.width >= tab.bounding_box(css("html")).width
+      expect body.y <= 0.0 and body.y + body.height >= F64(height)
+    }
+  }
 }
