@@ -11,7 +11,7 @@
   --receiver: #5cc2dd;
 }
 
-body { background: var(--desk); }
+body { min-height: 100dvh; background: var(--desk); }
 p { margin-block: 0; }
 h2 { margin: 0; font-family: var(--font-heading); font-size: 1.25rem; }
 
@@ -63,6 +63,6 @@ h2 { margin: 0; font-family: var(--font-heading); font-size: 1.25rem; }
 }
 
 @media print {
-  body { background: none; }
+  body { min-height: 0; background: none; }
   .screen-only { display: none !important; }
 }
