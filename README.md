@@ -92,10 +92,12 @@ panics, and only the verdict is proved to come to an end.
 | Each feature has exactly one row in the requirements table, with its name, its group and both statuses. | requirements.stet | Its clause numbers and needs, and the CSV and Markdown downloads |
 | A set of features is called conforming just when it meets the definition above. | product.stet | Which features the checklist counts as ticked |
 
-Two claims, in app.stet, are about the page itself, and rest on Stet's experimental model of a page.
+The claims in app.stet are about the page itself, and rest on Stet's experimental model of a page.
 
-- When there's a question to ask, `workspace.decide` isn't called without a yes. That the status
-  buttons change the profile in no other way is only tested.
+- When there's a question to ask, `workspace.decide` isn't called without a yes. Nothing else
+  commits a change but a remedy's button, an edit to the draft, the titles or the ticks, and New or
+  Open. So a status button can't make its decision in some other way. That each button proposes the
+  decision on its label is only tested.
 - Every yes-or-no question is asked by `workspace.confirm`. That it ignores a yes once another tab
   has changed the profile is only tested.
 

@@ -4,10 +4,12 @@ import widgets/shortcuts { Command }
 import widgets/tabs
 import widgets/toasts
 import widgets/tooltips
+import ./documents
 import ./rules/ripple
 import ./views/checklists { Checklists }
 import ./views/draft_board { DraftBoard }
 import ./views/editor { Editor }
+import ./views/remedy_list
 import ./views/requirements_table { RequirementsTable }
 import ./views/toolbar { Toolbar }
 import ./workspace { Screen }
@@ -19,6 +21,14 @@ const config = site.Config { base: "./" }
 claim before workspace.decide(decision) {
   ripple.objection(decision: decision) returned "" or dialog.confirm returned true
 }
+
+// Nor can it go around `workspace.decide`, by committing a profile of its own or posing as a remedy.
+claim never uses workspace.commit except [
+  workspace.decide, workspace.apply, workspace.redraft, workspace.tick, workspace.clear_ticks,
+  workspace.retitle, documents.replace_with,
+]
+
+claim never uses workspace.apply except [remedy_list.RemedyButton]
 
 // So no question that's added later can be answered about a document that has since changed.
 claim never uses dialog.confirm except [workspace.confirm]

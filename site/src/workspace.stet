@@ -42,7 +42,7 @@ pub live can_redo = @history.can_redo()
 
 pub fn show(next: Screen) { @screen = next }
 
-// Every change comes through here, and is one step for Undo.
+// Every change comes through here, and is one step for Undo. app.stet says who may call it.
 pub fn commit(next: Document) {
   if next.is_same_as(@document) { return }
   @history.record(copy @document)
@@ -102,6 +102,10 @@ pub fn redraft(changed: Draft) {
   news = casualties(@profile, after)
   commit(Document { ..@document, profile: after })
   if not news.is_empty() { toasts.show(news, kind: :warning, duration: 0s) }
+}
+
+pub fn retitle(title: Text, draft_title: Text) {
+  commit(Document { ..@document, title, draft_title })
 }
 
 pub fn tick(role: Role, feature: FeatureId, is_ticked: Bool) {

@@ -28,3 +28,34 @@ test "forbidding a feature forbids what needs it, and says why" {
   expect tab.texts(css("[aria-label=Transport] .reason"))
     == ["Needed by Live alarms", "Ruled out with CBOR"]
 }
+
+test "making a need optional asks first, and Cancel keeps what needs it" {
+  tab = open_tab("/")
+  tab.click("MQTT: optional for receivers")
+  expect tab.is_visible("Make MQTT optional for receivers?")
+  tab.click("Cancel")
+  expect status(tab, "MQTT for receivers") == "Required"
+  expect status(tab, "Live alarms for receivers") == "Required"
+}
+
+// In the sample, both roles must have Offline backlog, which needs Batches, and neither may have
+// XML, which EXI needs.
+test "each button, for each role, withdraws a decision about another feature only after a yes" {
+  role = each(Role.all)
+  (name, wanted, other, was) = each(
+    ("EXI", Status.required, "XML", "Forbidden"),
+    ("EXI", Status.optional, "XML", "Forbidden"),
+    ("Batches", Status.optional, "Offline backlog", "Required"),
+    ("Batches", Status.forbidden, "Offline backlog", "Required"),
+  )
+  tab = open_tab("/")
+  tab.click("{name}: {wanted.name} for {role.plural}")
+  expect tab.is_visible("Make {name} {wanted.name} for {role.plural}?")
+  tab.click("Cancel")
+  expect status(tab, "{other} for {role.plural}") == was and tab.stored(:local, "document") is none
+
+  tab.click("{name}: {wanted.name} for {role.plural}")
+  tab.click("Go ahead")
+  expect status(tab, "{name} for {role.plural}") == wanted.title
+  expect status(tab, "{other} for {role.plural}") != was
+}

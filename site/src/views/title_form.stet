@@ -1,5 +1,4 @@
 import unicode
-import ../rules/document { Document }
 import ../rules/naming { name_key }
 import ../workspace
 import ./form_dialog { FormDialog }
@@ -10,18 +9,12 @@ pub view TitleForm(start: (Text, Text), on.close) {
   var problem: Text? = none
 
   fn save() {
-    next = Document {
-      ..workspace.document,
-      title: unicode.trim(@title),
-      draft_title: unicode.trim(@draft_title),
-    }
-
-    if name_key(next.title).is_empty() or name_key(next.draft_title).is_empty() {
+    if name_key(@title).is_empty() or name_key(@draft_title).is_empty() {
       @problem = "Give each a title."
       return
     }
 
-    workspace.commit(next)
+    workspace.retitle(unicode.trim(@title), unicode.trim(@draft_title))
     on.close()
   }
 
