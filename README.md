@@ -14,8 +14,6 @@ Chromium.
 
 ## Questions for the owner
 
-- **Should the CSV carry the warning of gaps, and say which groups are essential?** The page and the
-  Markdown do. The CSV has only the table, so a group that's all MAY seems to ask for nothing.
 - **Should a file with a blank or repeated name open, with a warning?** It's refused, even if an
   earlier version of the page wrote it, and has to be mended in a text editor.
 - **Should the page offer to download a profile that it can't read from the browser?** It shows the
@@ -26,8 +24,9 @@ Chromium.
 
 - **Profile** is where you set statuses. Pick a gap to see a pair that falls into it, and close it
   yourself or take one of the remedies under the plugs.
-- **Requirements** is the table, to search, print or download as CSV. The Markdown download has the
-  table and both checklists.
+- **Requirements** is the table, to search, print or download as CSV. The CSV is a plain table, with
+  no warnings, and has a last column, "Essential group", of `yes` or `no`. The Markdown download has
+  the verdict, the table and both checklists.
 - **Checklist** is for implementers, who tick what their product has and see whether it conforms.
 - **Draft standard** is where you enter your own groups, features and dependencies. The two samples
   under **New** are made up.

@@ -288,7 +288,7 @@ test "a need that a file lists twice is named once, and a feature never needs it
   tab.click(role(:tab, "Requirements"))
   expect tab.texts(css("tbody tr:has(strong) td:last-child")) == ["", "XML"]
   tab.click("Download CSV")
-  expect tab.downloads()[0].text().lines()[2] == "§1.2,EXI,Encoding,MAY,MAY,XML"
+  expect tab.downloads()[0].text().lines()[2] == "§1.2,EXI,Encoding,MAY,MAY,XML,yes"
   tab.click("Download Markdown")
   expect tab.downloads()[1].text().lines().filter(line => line.contains("** EXI"))
     == List.filled(2, "- [ ] **MAY** EXI, which needs XML")

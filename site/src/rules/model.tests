@@ -28,6 +28,19 @@ pub fn model_table(profile: Profile) -> List<List<Text>> {
   rows
 }
 
+// The CSV has one more column. No two groups share a name.
+pub fn model_csv(profile: Profile) -> List<List<Text>> {
+  groups = profile.standard.draft.groups
+  var rows = model_table(profile)
+  rows[0].push("Essential group")
+  for edit row in rows[1..] {
+    is_essential = groups.any((_, group) => group.name == row[2] and group.is_essential)
+    row.push(if is_essential { "yes" } else { "no" })
+  }
+
+  rows
+}
+
 // Each is named once, where it's first listed, and the feature itself never is.
 pub fn need_names(profile: Profile, id: Text) -> List<Text> {
   features = profile.standard.draft.features

@@ -52,9 +52,15 @@ pub fn Requirement.cells(self) -> List<Text> {
   [@clause, @feature, @group, @sender.keyword, @receiver.keyword, @needs]
 }
 
+// The page and the Markdown name the essential groups in a sentence, which a CSV has no place for.
 pub fn requirements_csv(profile: Profile) -> Text {
+  draft = profile.standard.draft
   var writer = csv.Writer.for_people(',')
-  writer.write_row(headings)
-  for row in requirements(profile) { writer.write_row(row.cells()) }
+  writer.write_row(headings + ["Essential group"])
+  for row in requirements(profile) {
+    is_essential = draft.groups[draft.features[row.id].group].is_essential
+    writer.write_row(row.cells() + [if is_essential { "yes" } else { "no" }])
+  }
+
   "\u{feff}{writer.take_text()}"  // Excel needs this mark to read UTF-8.
 }

@@ -48,7 +48,21 @@ test "a search narrows the table, but not the download" {
   expect file.name == "cold-chain-profile.csv"
   text = file.text().replace("\"", "")
   expect text.lines().size == 21
-  expect text.lines()[6] == "§2.2,MQTT,Transport,MAY,MUST,TLS 1.3"
+  expect text.lines()[6] == "§2.2,MQTT,Transport,MAY,MUST,TLS 1.3,yes"
+}
+
+test "the CSV says which groups are essential, and the page's table keeps its columns" {
+  tab = open_tab("/")
+  tab.click("New")
+  tab.click("Sample: invoices")
+  tab.click(role(:tab, "Requirements"))
+  expect tab.texts(css("thead th")) == ["Clause", "Feature", "Group", "Sender", "Receiver", "Needs"]
+  tab.click("Download CSV")
+  lines = tab.downloads()[0].text().lines()
+  expect lines.size == 13
+  expect lines[0] == "Clause,Feature,Group,Sender,Receiver,Needs,Essential group"
+  expect lines[1] == "§1.1,UBL,Syntax,MAY,MAY,,yes"
+  expect lines[12] == "§4.3,Reverse charge,Extras,MAY,MUST,Tax number,no"
 }
 
 test "a printout has room for the names, and says if it's filtered" {
