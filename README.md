@@ -12,14 +12,6 @@ Chromium.
     stet prove          # proves the claims
     stet release        # writes the site to site/dist
 
-## Questions for the owner
-
-- **Should a file with a blank or repeated name open, with a warning?** It's refused, even if an
-  earlier version of the page wrote it, and has to be mended in a text editor.
-- **Should the page offer to download a profile that it can't read from the browser?** It shows the
-  sample, with a warning. At the first change the warning goes, and the damaged text is moved to the
-  storage key `document.unread`, which only the browser's developer tools can reach.
-
 ## Using it
 
 - **Profile** is where you set statuses. Pick a gap to see a pair that falls into it, and close it
@@ -34,6 +26,10 @@ Chromium.
 The browser keeps one profile, and **Save to a file** keeps more or passes one on. Undo (Ctrl+Z)
 goes back 200 steps, until you reload or another tab changes the profile. If another tab changes what
 an open form or question is about, the page says so, and doesn't act on it.
+
+If the browser's copy can't be read, the page shows the sample, with a warning whose button downloads
+that text exactly as it was kept. At the first change the warning goes, and the text is moved to the
+storage key `document.unread`, which only the browser's developer tools can reach.
 
 ## What its words mean
 
@@ -55,7 +51,8 @@ The brief leaves these open. They're this page's choices, which the owner has ac
   was a new dependency that set them at odds. One that's withdrawn by that same change takes no
   older one with it.
 - No name is blank, and no two features or two groups share one, whatever their case, their spacing
-  or any invisible characters. A file that breaks this, or has a blank title, isn't opened. If a
+  or any invisible characters. A file that breaks this, or has a blank title, isn't opened, even if
+  an earlier version of the page wrote it. If a
   browser keeps such a profile already, it's shown with a warning, and can't be saved to a file until
   it's mended.
 - A file with a key that the format doesn't have, at any depth, isn't opened, and the page names the

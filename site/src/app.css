@@ -13,5 +13,7 @@ h1 { font-size: clamp(1.35rem, 3vw, 1.8rem); }
   text-transform: uppercase;
 }
 
+.unreadable { display: flex; flex-flow: row wrap; justify-content: space-between; align-items: center; gap: 0.5rem 1rem; }
+
 main { margin-top: 0.5rem; }
 main > :global([role="tabpanel"]) { margin-top: 1rem; }

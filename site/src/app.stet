@@ -60,9 +60,12 @@ view Page() {
       <Toolbar/>
     </header>
     if workspace.is_unreadable {
-      <p class="alert warning" role="alert">
-        "The profile in this browser couldn’t be read, so this is the sample."
-      </p>
+      <div class="unreadable alert warning" role="alert">
+        <p>"The profile in this browser couldn’t be read, so this is the sample."</p>
+        <button class="screen-only" on.click={workspace.download_unreadable()}>
+          "Download what was kept"
+        </button>
+      </div>
     }
     if workspace.naming_problem is some(problem) {
       <p class="alert warning" role="alert">"{problem} Change that under Draft standard."</p>

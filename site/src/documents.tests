@@ -133,6 +133,37 @@ test "if what was saved can't be read, the page says that it's showing the sampl
   expect tab.has_text(role(:alert), "couldn’t be read")
 }
 
+test "what couldn't be read can be downloaded exactly as it was kept, until the first change" {
+  kept = each(
+    `{"title":"Débit`,
+    "",
+    "\u{feff} \{\r\n\t\"title\": \"\u{0}😀\\u00e9\r\n\n",
+    numbered_file.replace(`"feature":"4"`, `"feature":"5"`),
+  )
+  tab = open_blank_tab()
+  tab.store(:local, "document", kept)
+  tab.visit("/")
+  tab.click("Download what was kept")
+  expect tab.downloads().map(file => file.name) == ["unreadable-profile.json"]
+  expect tab.downloads()[0].body == kept.bytes
+  expect tab.texts(css("h1")) == ["Cold Chain Profile"] and tab.stored(:local, "document") == kept
+  expect tab.has_text(role(:alert), "couldn’t be read")
+
+  tab.click("JSON: required for senders")
+  expect not tab.is_visible("Download what was kept")
+  expect tab.stored(:local, "document.unread") == kept
+}
+
+test "the download has what's kept now, if another tab has damaged it since" {
+  tab = open_blank_tab()
+  tab.store(:local, "document", "damaged")
+  tab.visit("/")
+  tab.store(:local, "document", "damaged again")
+  wait(1s)
+  tab.click("Download what was kept")
+  expect tab.downloads()[0].text() == "damaged again"
+}
+
 test "every screen survives having its whole document swapped by Undo" {
   tab = open_tab("/")
   tab.click("New")

@@ -21,12 +21,14 @@ pub table Screen | title: Str {
   draft          | "Draft standard"
 }
 
+const storage_key = "document"
+
 pub var screen = Screen.profile
 var history = History<Document>.new(max_steps: 200)
 
 // Undo mustn't erase what another tab has done.
 live saved =
-  storage.slot("document", Starter.cold_chain.document(), on.outside_change: @history.clear())
+  storage.slot(storage_key, Starter.cold_chain.document(), on.outside_change: @history.clear())
 
 pub live document = @saved.value
 pub live profile = @document.profile
@@ -118,4 +120,10 @@ pub fn clear_ticks() { commit(Document { ..@document, ticks: [] }) }
 
 pub fn download(text: Str, extension: Str) {
   Files.download(File([text], file_name(@document.title, extension)))
+}
+
+// The open document is only the sample, so the file isn't named after that.
+pub fn download_unreadable() {
+  text = Storage.get(:local, storage_key) else return
+  Files.download(File([text], "unreadable-profile.json"))
 }
