@@ -22,7 +22,8 @@ claim before workspace.decide(decision) {
   ripple.objection(decision: decision) returned "" or dialog.confirm returned true
 }
 
-// Nor can it go around `workspace.decide`, by committing a profile of its own or posing as a remedy.
+// Nor can it go around `workspace.decide`, by committing a profile of its own or posing as a
+// remedy.
 claim never uses workspace.commit except [
   workspace.decide, workspace.apply, workspace.redraft, workspace.tick, workspace.clear_ticks,
   workspace.retitle, documents.replace_with,

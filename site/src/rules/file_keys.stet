@@ -21,7 +21,9 @@ pub fn key_problem(text: Str) -> Text? {
 
 fn stray_key_by_id(records: json.Node, kind: Str, keys: [Text]) -> Text? {
   for record in try records.as_object() {
-    if stray_key(record.value, "The {kind} “{record.name}”", keys) is some(problem) { return problem }
+    if stray_key(record.value, "The {kind} “{record.name}”", keys) is some(problem) {
+      return problem
+    }
   }
 
   none

@@ -57,7 +57,10 @@ pub fn needs_of(profile: Profile, id: Text) -> Text { in_words(need_names(profil
 fn in_words(names: [Text]) -> Text {
   var text = ""
   for place, name in names {
-    if place > 0 { text.add(if place + 1 == names.size { " and " } else { ", " }) }
+    if place > 0 {
+      text.add(if place + 1 == names.size { " and " } else { ", " })
+    }
+
     text.add(name)
   }
 

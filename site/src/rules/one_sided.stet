@@ -30,7 +30,7 @@ pub fn one_sided_warning(profile: Profile) -> Text? {
     every asked in profile.decisions {
       every denied in profile.decisions {
         if (asked.role, asked.status) == (:sender, :required)
-          and (denied.role, denied.status) == (:receiver, :forbidden) {
+            and (denied.role, denied.status) == (:receiver, :forbidden) {
           not depends_on(profile.standard.draft, asked.feature, denied.feature)
         }
       }

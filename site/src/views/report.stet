@@ -17,7 +17,11 @@ pub view Report(title: Str, buttons: view(), children: view()) {
         <button on.click={Window.print()}><Icon name={icons.printer}/>"Print"</button>
       </div>
     </header>
-    <p class="assurance alert" class.success={workspace.is_all_clear} class.warning={not workspace.is_all_clear}>
+    <p
+      class="assurance alert"
+      class.success={workspace.is_all_clear}
+      class.warning={not workspace.is_all_clear}
+    >
       {assurance(workspace.draft, workspace.verdict)}
     </p>
     <OneSidedWarning/>
