@@ -33,6 +33,6 @@ h2 :global(svg) { flex: none; color: #ff9c92; }
   .bench :global(.plugs) { width: 118%; max-width: none; margin-inline: -9%; }
 }
 
-@media (width >= 62rem) {
+@media screen and (width >= 62rem) {
   .bench { position: sticky; top: 1rem; max-height: calc(100dvh - 2rem); overflow-y: auto; }
 }

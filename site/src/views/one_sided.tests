@@ -78,6 +78,14 @@ test "the warning is printed" {
   expect tab.is_visible(batches)
 }
 
+test "a wide printout doesn't cut off the panel that has the warning" {
+  tab = open_with_batches_one_sided()
+  tab.resize(1100, 120)
+  tab.set_printing(true)
+  (bench, warning) = (tab.bounding_box(css(".bench")), tab.bounding_box(css(".bench .one-sided")))
+  expect warning.y + warning.height <= bench.y + bench.height
+}
+
 test "on a phone, the warning stays in sight with the count of gaps, and leaves room to work" {
   tab = open_with_batches_one_sided()
   tab.resize(360, 400)
