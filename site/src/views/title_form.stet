@@ -9,12 +9,13 @@ pub view TitleForm(start: (Text, Text), on.close) {
   var problem: Text? = none
 
   fn save() {
-    if name_key(@title).is_empty() or name_key(@draft_title).is_empty() {
+    (new_title, new_draft_title) = (unicode.trim(@title), unicode.trim(@draft_title))
+    if name_key(new_title).is_empty() or name_key(new_draft_title).is_empty() {
       @problem = "Give each a title."
       return
     }
 
-    workspace.retitle(unicode.trim(@title), unicode.trim(@draft_title))
+    workspace.retitle(new_title, new_draft_title)
     on.close()
   }
 
