@@ -41,7 +41,7 @@ The brief leaves these open. They're this page's choices, which the owner has ac
   can find the one they share, by negotiation or by being configured.
 - A *gap* is an essential group in which some conforming pair shares nothing.
 - A feature is *one-sided* if it's required for senders and forbidden for receivers, directly or
-  through needs, in any group. That's allowed, and changes neither the verdict nor the plugs. But a
+  through needs, in any group. That's allowed, and the verdict's words don't mention it. But a
   warning names those features, in the table's order, wherever the verdict is shown, printed or
   downloaded, and the verdict isn't green.
 - A feature's needs apply within one role, and features may need each other in a circle. A file may
@@ -52,9 +52,8 @@ The brief leaves these open. They're this page's choices, which the owner has ac
   older one with it.
 - No name is blank, and no two features or two groups share one, whatever their case, their spacing
   or any invisible characters. A file that breaks this, or has a blank title, isn't opened, even if
-  an earlier version of the page wrote it. If a
-  browser keeps such a profile already, it's shown with a warning, and can't be saved to a file until
-  it's mended.
+  an earlier version of the page wrote it. If a browser keeps such a profile already, it's shown
+  with a warning, and can't be saved to a file until it's mended.
 - A file with a key that the format doesn't have, at any depth, isn't opened, and the page names the
   key. Ids are free, and a key that has a default may be left out. In the profile that the browser
   keeps, such a key is ignored.
@@ -81,11 +80,11 @@ panics, and only the verdict is proved to come to an end.
 | Saving or moving a feature changes no other feature, and no group. | draft.stet | That a valid edit is accepted, what the form hands it, the order that it leaves, and deleting |
 | Every failing pair that's found conforms, and shares nothing in its group. It's still so once it's trimmed for drawing. | verdict.stet, search.stet | The plugs, and the sentence under them |
 | No gap is missed. A profile that nothing can conform to is reported as that, and never as safe. | verdict.stet | How long the search takes |
-| Each one-sided feature is found once, and no other. There's a warning just when there is one. | one_sided.stet | Its wording and order, that it's beside each verdict, and the verdict's color |
+| Each one-sided feature is found once, and no other. There's a warning just when there's such a feature. | one_sided.stet | That it names those features, in order, that it's beside each verdict, and the verdict's color |
 | A remedy closes its gap, opens no other, withdraws none of your decisions, and leaves a product that can conform for each role. A gap has one just when some feature of its group is forbidden to neither side. | remedies.stet | That it does what its button says, and their order |
 | The needs to show for a feature are those that it lists, each once, and never itself. | draft.stet | Their order, and that each screen and download uses them |
 | Each feature appears exactly once per role in the checklist, with its status. | checklist.stet | Its ticks, hints and counts, and the Markdown download |
-| Each feature has exactly one row in the requirements table, with its name, its group and both statuses. | requirements.stet | Its clause numbers and needs, and the CSV and Markdown downloads |
+| Each feature has exactly one row in the requirements table, with its name, its group and both statuses. | requirements.stet | Its clause numbers and needs, and the downloads, with the CSV's last column |
 | A set of features is called conforming just when it meets the definition above. | product.stet | Which features the checklist counts as ticked |
 
 The claims in app.stet are about the page itself, and rest on Stet's experimental model of a page.
@@ -103,9 +102,10 @@ These are **checked at run time**:
   of more than 12. It's proved that no edit makes such a draft.
 - A decision or a move has to name a feature of the draft.
 
-Undo and a second tab are also **only tested**. Tests on generated drafts of up to 12 features, with
-awkward names and ids, read back the plugs, the table, the checklists, both downloads and a saved
-file. The search is also compared with trying every pair of products, on drafts of six features.
+Undo, a second tab and the download of an unreadable profile are also **only tested**. Tests on
+generated drafts of up to 12 features, with awkward names and ids, read back the plugs, the warning,
+the needs, the table, the checklists, both downloads and a saved file. The search is also compared
+with trying every pair of products, on drafts of six features.
 
 ## How long it takes
 
