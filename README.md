@@ -20,8 +20,8 @@ Chromium.
   no warnings, and has a last column, "Essential group", of `yes` or `no`. The Markdown download has
   the verdict, the table and both checklists.
 - **Checklist** is for implementers, who tick what their product has and see whether it conforms.
-- **Draft standard** is where you enter your own groups, features and dependencies. The two samples
-  under **New** are made up.
+- **Draft standard** is where you enter your own groups, features and dependencies, or bring them in
+  from a spreadsheet, as described below. The two samples under **New** are made up.
 
 The browser keeps one profile, and **Save to a file** keeps more or passes one on. Undo (Ctrl+Z)
 goes back 200 steps, until you reload or another tab changes the profile. If another tab changes what
@@ -30,6 +30,54 @@ an open form or question is about, the page says so, and doesn't act on it.
 If the browser's copy can't be read, the page shows the sample, with a warning whose button downloads
 that text exactly as it was kept. At the first change the warning goes, and the text is moved to the
 storage key `document.unread`, which only the browser's developer tools can reach.
+
+## Importing a draft
+
+**Import draft** replaces the open draft with a CSV file in UTF-8, or with pasted cells, separated by
+commas or tabs. **Download draft** writes such a file, and importing that changes nothing.
+
+The first row has the headings, in any order and case. Only Group and Feature are required, and any
+other column is ignored. Cells are trimmed, and blank rows are skipped.
+
+| Heading | A cell holds | If the cell is empty | Without the column |
+|-|-|-|-|
+| Group | The group's name | The group above goes on | Refused |
+| Feature | The feature's name | The row only names its group | Refused |
+| Essential group | `yes` or `no`, on any of the group's rows | If all are, the group stays as it was, and a new one is essential | The same |
+| Clause, Note | Any text | It's cleared | It's kept |
+| Needs | Names under Feature, separated by semicolons | They're cleared | They're kept, but for any that's removed |
+| Was | The feature's name in the open draft | It goes by its own name | The same |
+
+**Under Needs, write a semicolon within a name twice:** `TLS; Débit;; net` is two needs, TLS and
+`Débit; net`.
+
+A row is the open feature that its Was names. Failing that, it's the one with its own name, unless
+another row's Was took that one. It keeps its decisions and ticks, even in another group. Any other
+row is new, and has none. Groups match by name. What the sheet lacks is removed, and the titles stay.
+Where new needs set decisions at odds, the newer wins, judged once on the finished draft.
+
+A faulty sheet changes nothing, and all its problems are listed with their row numbers. Otherwise a
+preview shows each decision that would be withdrawn and why, what's added, removed, renamed or
+changed, whether the order changes, each status that changes, the verdict afterward and the columns
+ignored. Confirming is one step for Undo, and isn't possible once another tab has changed the profile.
+
+The ticket leaves these open, so they're this page's choices:
+
+- A name that's respelled only in its case or spacing is the same feature or group, and is listed as
+  renamed. A group is spelled as on its first row.
+- The order *changes* if groups or features that remain would be in another order in the table.
+- A name, clause or note that differs from its cell only by spaces at its ends is kept as it is.
+- A need that's listed twice counts once, and a feature's own name under Needs is dropped.
+- An ignored column may have a repeated heading, or none. The Was, Clause and Note of a row with no
+  Feature aren't read.
+- Broken quoting is reported alone, since the rows after it can't be read. Between tabs, a quote
+  inside a cell is just a quote, which is how a spreadsheet copies one.
+- The download puts a `'` before a cell that a spreadsheet would run, such as `=1+1`. Importing takes
+  off a `'` before a formula or a number.
+- Clauses are downloaded as typed. Have your spreadsheet read that column as text, or it may turn
+  5.10 into 5.1.
+- A draft with a blank or repeated name can't be downloaded until it's mended, since it wouldn't
+  come back as it was.
 
 ## What its words mean
 
@@ -57,8 +105,11 @@ The brief leaves these open. They're this page's choices, which the owner has ac
 - A file with a key that the format doesn't have, at any depth, isn't opened, and the page names the
   key. Ids are free, and a key that has a default may be left out. In the profile that the browser
   keeps, such a key is ignored.
-- The plugs shorten a long name. If two in one group would then look the same, each gets its clause
-  number, as do two such groups.
+- A feature's *clause* is free text, and features may share one. While none has a clause, the table
+  and its downloads number them by place, from §1.1. Once any has one, they show clauses as typed,
+  and blank for the rest. A checklist's line shows only a clause that was typed.
+- The plugs shorten a long name. If two in one group would then look the same, each gets the page's
+  own number, as do two such groups. Once the draft has clauses, that's just its place, such as #2.
 - A group holds at most 12 features, since at worst the search doubles with each one.
 
 ## The rules that it keeps
