@@ -16,6 +16,7 @@ pub data Feature is Json {
   group: GroupId,
   note: Text = "",
   needs: List<FeatureId> = [],
+  clause: Text = "",
 }
 
 // A file may list a need twice, or have a feature need itself, so show these in place of `needs`.
@@ -126,8 +127,16 @@ pub fn Draft.naming_problem(self) -> Text? {
     else name_problem(@features.values().map(feature => feature.name), "feature")
 }
 
-// Numbers a feature by its place. The sign keeps a spreadsheet from reading §1.10 as 1.1.
+pub fn Draft.has_clauses(self) -> Bool { @features.any((_, feature) => feature.clause != "") }
+
+// What the table cites for a feature. The page's own numbers would be taken for the draft's, so the
+// two are never mixed.
 pub fn Draft.clause(self, id: FeatureId) -> Text {
+  if @has_clauses() { @features[id].clause } else { @number(id) }
+}
+
+// Numbers a feature by its place. The sign keeps a spreadsheet from reading §1.10 as 1.1.
+pub fn Draft.number(self, id: FeatureId) -> Text {
   "{@section(@features[id].group)}.{@position(id) + 1}"
 }
 

@@ -18,6 +18,8 @@ const names: List<Text> = [
   "<b>#1</b>", "- [ ] MAY",
 ]
 
+const clauses: List<Text> = ["", "", "5.1", "5.10", "Annex B, 2|a", "=3"]
+
 fn shuffled(items: [Text]) -> List<Text> {
   var mixed = List<Text>()
   for item in items { mixed.insert(Sim.below(mixed.size + 1), item) }
@@ -25,7 +27,7 @@ fn shuffled(items: [Text]) -> List<Text> {
 }
 
 // Groups may be empty, and needs may be shared or circular. As in a file that's written by hand, a
-// feature may list a need twice, or list itself.
+// feature may list a need twice, or list itself. Half the drafts have clauses, on some features.
 pub fn any_draft(size: FeatureCount) -> Draft {
   var draft = Draft()
   groups = shuffled(ids)[..1 + Sim.below(1 + size / 3)]
@@ -34,8 +36,10 @@ pub fn any_draft(size: FeatureCount) -> Draft {
   }
 
   features = shuffled(ids)
+  has_clauses = Sim.below(2) == 1
   for place, name in shuffled(names)[..size] {
-    draft.put_feature(features[place], Feature { name, group: sim.one_of(groups) })
+    clause = if has_clauses { sim.one_of(clauses) } else { "" }
+    draft.put_feature(features[place], Feature { name, group: sim.one_of(groups), clause })
   }
 
   add_any_needs(edit draft, Sim.below(size + 1))

@@ -48,7 +48,8 @@ fn checklist_blocks(profile: Profile, role: Role) -> List<Text> {
       feature = draft.features[item.feature]
       names = draft.names(feature.distinct_needs(item.feature))
       needs = if names.is_empty() { "" } else { ", which needs {listing(names)}" }
-      "- [ ] **{item.status.keyword}** {escaped(feature.name + needs)}"
+      clause = if feature.clause == "" { "" } else { " ({feature.clause})" }
+      "- [ ] **{item.status.keyword}** {escaped(feature.name + clause + needs)}"
     })
 
     blocks.push(lines.join("\n"))

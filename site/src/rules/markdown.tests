@@ -74,7 +74,13 @@ test "each role's checklist has each feature once, under its group" (
       if feature.group != group_id { continue }
       names = needs_of(profile, id)
       needs = if names.is_empty() { "" } else { ", which needs {names}" }
-      wanted.push(("- [ ] **{keyword(profile, role, id)}** ", feature.name + needs))
+      cited = if feature.clause.is_empty() {
+        feature.name
+      } else {
+        "{feature.name} ({feature.clause})"
+      }
+
+      wanted.push(("- [ ] **{keyword(profile, role, id)}** ", cited + needs))
     }
   }
 

@@ -13,13 +13,15 @@ pub fn keyword(profile: Profile, role: Role, id: Text) -> Text {
 pub fn model_table(profile: Profile) -> List<List<Text>> {
   draft = profile.standard.draft
   var rows: List<List<Text>> = [["Clause", "Feature", "Group", "Sender", "Receiver", "Needs"]]
+  is_numbered = draft.features.values().all(feature => feature.clause.is_empty())
   for section, group in draft.groups.keys() {
     var number = 0
     for id, feature in draft.features {
       if feature.group != group { continue }
       number += 1
+      clause = if is_numbered { "§{section + 1}.{number}" } else { feature.clause }
       rows.push([
-        "§{section + 1}.{number}", feature.name, draft.groups[group].name,
+        clause, feature.name, draft.groups[group].name,
         keyword(profile, :sender, id), keyword(profile, :receiver, id), needs_of(profile, id),
       ])
     }

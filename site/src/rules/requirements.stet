@@ -29,6 +29,11 @@ pub fn requirements(profile: Profile) -> List<Requirement> {
       and row.receiver == profile.status(:receiver, row.id)
   }
 
+  // Once any feature has a clause, every row has just what was typed for its own.
+  claim if (any _, feature in profile.standard.draft.features { feature.clause != "" }) {
+    every row in result { row.clause == profile.standard.draft.features[row.id].clause }
+  }
+
   profile.standard.draft.in_order().map(id => requirement(profile, id))
 }
 

@@ -28,9 +28,11 @@ label {
   cursor: pointer;
 }
 
+label:has(.citation) { grid-template-columns: auto 5.2rem auto auto 1fr; }
 label > * { grid-area: auto; margin: 0; }
 strong { font-weight: 500; overflow-wrap: anywhere; }
 small { color: var(--muted-foreground); font-weight: 400; text-align: end; }
+.citation { color: var(--muted-foreground); font-size: 0.85rem; font-weight: 400; }
 .keyword { text-align: center; }
 .fault { color: var(--bad); font-weight: 600; }
 .pending, legend small { color: light-dark(#855400, #f0c069); }

@@ -62,6 +62,7 @@ view Line(role: Role, item: Item, ticked: Product) {
     />
     <span class="keyword is-{item.status.name}">{item.status.keyword}</span>
     <strong>{feature.name}</strong>
+    if feature.clause != "" { <span class="citation">{feature.clause}</span> }
     match item.fault(workspace.draft, ticked) {
       some(:not_allowed) => <small class="fault">"Take this out"</small>
       some(:lacks(unmet)) => <small class="fault">"Still needs {names(unmet)}"</small>

@@ -70,5 +70,8 @@ test "any profile's checklists show each feature once, with its status" (size: F
   for (whose, column) in [("sender", 3), ("receiver", 4)] {
     expect tab.texts(css(".role-{whose} label strong")) == rows.map(row => row[1])
     expect tab.texts(css(".role-{whose} label .keyword")) == rows.map(row => row[column])
+    cited = rows.filter(row => row[0] != "" and not row[0].starts_with("§"))
+    expect tab.texts(css(".role-{whose} .citation")) == cited.map(row => row[0])
+    expect tab.texts(css(".role-{whose} label:has(.citation) strong")) == cited.map(row => row[1])
   }
 }

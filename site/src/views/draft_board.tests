@@ -177,3 +177,16 @@ test "a title can't be made of characters that don't show" {
   tab.click("Save")
   expect tab.is_visible("Give each a title.")
 }
+
+test "a clause that's typed takes the place of the page's own numbers, until it's cleared" {
+  tab = open_draft()
+  for (typed, shown) in [(" 5.10 ", ",5.10,"), (" ", "§1.1,§1.2,§1.3")] {
+    tab.click(role(:tab, "Draft standard"))
+    tab.click("Edit CBOR")
+    tab.type("Clause", typed)
+    tab.click("Save")
+    tab.reload()
+    tab.click(role(:tab, "Requirements"))
+    expect tab.texts(css("tbody tr:has(strong) td:first-child"))[..3].join(",") == shown
+  }
+}

@@ -26,6 +26,7 @@ pub view FeatureForm(id: FeatureId, start: Feature, on.close) {
       ..@feature,
       name: unicode.trim(@feature.name),
       needs,
+      clause: unicode.trim(@feature.clause),
     }) catch refusal {
       @problem = refusal.sentence()
       return
@@ -53,6 +54,7 @@ pub view FeatureForm(id: FeatureId, start: Feature, on.close) {
     on.close={on.close()}
   >
     <label>"Name" <input autofocus value={edit @feature.name}/></label>
+    <label>"Clause" <input value={edit @feature.clause}/></label>
     <label>"Note" <input value={edit @feature.note}/></label>
     <NeedsField needs={edit @feature.needs} search={edit @search} candidates={@others}/>
   </FormDialog>

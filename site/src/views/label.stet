@@ -4,12 +4,12 @@ import ../rules/naming { name_key }
 // Beyond this, squeezed letters get hard to read, and the name is shortened too.
 const max_squeeze_percent = 135
 
-// `peers` are the names that this one has to be told from, and its `clause` does that if the part
+// `peers` are the names that this one has to be told from, and its `number` does that if the part
 // that differs is cut out. `percent` is the size of the type, compared with that of a feature's
 // name.
-pub view Label(name: Str, clause: Str, peers: [Text], room: Int, percent: Int = 100, ...text) {
+pub view Label(name: Str, number: Str, peers: [Text], room: Int, percent: Int = 100, ...text) {
   live capacity = room * 100 / percent
-  live shown = distinct_label(name, clause, peers, @capacity * max_squeeze_percent / 100)
+  live shown = distinct_label(name, number, peers, @capacity * max_squeeze_percent / 100)
   live length: Int? = if guess_width(@shown) > @capacity { room } else { none }
 
   <text textLength={@length} lengthAdjust="spacingAndGlyphs" ...>{@shown}</text>
@@ -25,12 +25,12 @@ table letter_width(letter: Char) -> Int {
 
 fn guess_width(name: Str) -> Int { name.chars.list().sum(letter_width) }
 
-fn distinct_label(name: Str, clause: Str, peers: [Text], room: Int) -> Text {
+fn distinct_label(name: Str, number: Str, peers: [Text], room: Int) -> Text {
   short = shortened(name, room)
   if short == name { return short }
   key = name_key(short)
   is_ambiguous = peers.any(peer => peer != name and name_key(shortened(peer, room)) == key)
-  if is_ambiguous { shortened("{clause} {name}", room) } else { short }
+  if is_ambiguous { shortened("{number} {name}", room) } else { short }
 }
 
 // The end of a name is kept, since that's often its version.

@@ -1,5 +1,5 @@
 // The diagram. Both plugs are drawn with their faces at x = 0, and the styles slide them apart.
-import ../rules/draft { Draft, FeatureId }
+import ../rules/draft { Draft, FeatureId, GroupId }
 import ../rules/search { Pair }
 import ../rules/wiring { Band, Contact, bands }
 import ./label { Label }
@@ -67,7 +67,7 @@ view Pins(draft: Draft, band: Band) {
   <Stripe band={band} left={7 - sender_width} width={sender_width - 8}/>
   <Label
     name={draft.groups[band.group].name}
-    clause={draft.section(band.group)}
+    number={group_number(draft, band.group)}
     peers={draft.groups.values().map(group => group.name)}
     room={76}
     percent={80}
@@ -105,12 +105,22 @@ view FeatureLabel(draft: Draft, id: FeatureId, x: Int) {
 
   <Label
     name={feature.name}
-    clause={draft.clause(id)}
+    number={feature_number(draft, id)}
     peers={draft.names(draft.members(feature.group))}
     room={112}
     class="name"
     x={x}
   />
+}
+
+// A typed clause can't tell two names apart, since it may be shared, blank or long. Beside such
+// clauses a § would cite one that the draft doesn't have, so these give just the place.
+fn feature_number(draft: Draft, id: FeatureId) -> Text {
+  if draft.has_clauses() { "#{draft.position(id) + 1}" } else { draft.number(id) }
+}
+
+fn group_number(draft: Draft, group: GroupId) -> Text {
+  if draft.has_clauses() { draft.section(group).replace("§", "#") } else { draft.section(group) }
 }
 
 type Fit = mated | misfit | spare

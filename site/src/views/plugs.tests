@@ -21,11 +21,16 @@ test "no two groups, or features of a group, get the same label, wherever their 
 
   // The names go to the features of one group, or else to groups that have a feature each.
   are_groups = each(false, true)
+  clause = sim.one_of(["", "5.2", "Annex B, the table of all the ciphers"])
   var draft = Draft()
   for number, name in names {
     group = if are_groups { name } else { "Only" }
     draft.put_group(group, Group { name: group })
-    draft.put_feature(name, Feature { name: if are_groups { "F{number}" } else { name }, group })
+    draft.put_feature(name, Feature {
+      name: if are_groups { "F{number}" } else { name },
+      group,
+      clause,
+    })
   }
 
   var profile = Profile(Standard(draft))
@@ -39,5 +44,6 @@ test "no two groups, or features of a group, get the same label, wherever their 
   labels = tab.texts(css(if are_groups { ".band" } else { ".pin text" }))
   expect labels.size == count and Set.of(labels).size == count
   expect tab.texts(css(".socket text")) == tab.texts(css(".pin text"))
+  expect clause == "" or not labels.any(label => label.contains("§"))
   if before + after <= 4 { expect labels == names }
 }

@@ -12,7 +12,7 @@ const keywords =
 pub view RequirementsTable() {
   live rows = requirements(workspace.profile)
   live columns = [
-    column("clause", "Clause", width: 90, cell_class: "card-top"),
+    column("clause", "Clause", width: 90, cell_class: "card-top wrap"),
     column("feature", "Feature", cell_class: "card-top wrap"),
     column("group", "Group", filter: true, width: 140),
     column("sender", "Sender", options: keywords, cell_class: "wrap"),
