@@ -1,0 +1,107 @@
+fn problems(text: Str) -> List<Text> {
+  _ = read_sheet(text) catch faulty {
+    return faulty.problems.map(problem => "{problem.row}: {problem.sentence}")
+  }
+
+  []
+}
+
+fn names(sheet: Sheet) -> List<Text> { sheet.features.map(feature => feature.name) }
+
+test "headings come in any order and case, an empty group goes on, and needs look ahead" {
+  sheet = read_sheet("""
+    needs,Owner, FEATURE ,essential  GROUP,Group,Owner,
+    tls; ; JSON;,WG1, HTTPS ,,Transport
+    ,,,,
+    ,WG2,,No,Security
+    ,,TLS
+    ,,JSON,YES,TRANSPORT,,,stray
+    """)
+  expect sheet.groups == [
+    SheetGroup { name: "Transport", is_essential: true },
+    SheetGroup { name: "Security", is_essential: false },
+  ]
+  expect names(sheet) == ["HTTPS", "TLS", "JSON"]
+  expect sheet.features.map(feature => feature.group) == [0, 1, 0]
+  expect sheet.features[0].needs == some([1, 2]) and sheet.features[1].needs == some([])
+  expect sheet.features.all(feature => feature.note is none and feature.clause is none)
+  expect sheet.ignored == ["Owner", "Owner", "column 8, which has no heading"]
+}
+
+test "the separator is the one between the headings" {
+  (text, name) = each(
+    ("Group\tFeature\nG\ta, b, c; d\n", "a, b, c; d"),
+    ("Group\tFeature\r\nG\t5\" pipe", "5\" pipe"),
+    ("\"Group\"\t\"Feature\"\nG\t\"a\tb\"", "a\tb"),
+    ("\u{feff}\"Group\",\tFeature\nG,a\tb\tc", "a\tb\tc"),
+    ("\n,,\nGroup,Feature\nG, \"a,b\" ", "a,b"),
+    ("Group,Feature\rG,'=1+1\r", "=1+1"),
+  )
+  expect names(read_sheet(text)) == [name]
+}
+
+test "a doubled semicolon under Needs is part of a name" {
+  sheet = read_sheet("Group,Feature,Needs\nG,a;b\nG,;c;\nG,d,a;;b; ;;c;;; d")
+  expect sheet.features[2].needs == some([0, 1, 2])
+}
+
+const faulty_sheet = """
+  Group,Feature,Needs,Essential group
+  Encoding,JSON,,yes
+  Encoding,json,,
+  ,,,
+  Encoding,EXI,XLM,no
+  """
+
+test "all of a sheet's problems are listed together" {
+  disagrees = "5: It disagrees with an earlier row on whether “Encoding” is essential."
+  expect problems(faulty_sheet) == [
+    "3: It repeats “JSON” under Feature, from row 2.",
+    disagrees,
+    "5: It needs “XLM”, which isn’t a feature in the sheet.",
+  ]
+  expect problems(faulty_sheet.replace("Feature", "Name"))
+    == ["1: The heading “Feature” is missing.", disagrees]
+}
+
+test "each other fault is found, at the row that a spreadsheet would show" {
+  expect problems("""
+    Group,Feature,Was,Needs,Essential group,Note,NOTE
+    ,A,Old,,,"two
+    lines"
+
+    G,B, OLD ,A,maybe
+    H,,Old,B
+    """)
+    == [
+      "1: The heading “Note” is repeated.",
+      "2: It has no group.",
+      "4: Essential group has to be yes or no, and not “maybe”.",
+      "4: It repeats “Old” under Was, from row 2.",
+      "5: It has needs, but no feature.",
+    ]
+  expect problems("")
+    == ["1: The heading “Group” is missing.", "1: The heading “Feature” is missing."]
+  expect problems("Feature\nA\nA\u{ad}")
+    == ["1: The heading “Group” is missing.", "3: It repeats “A” under Feature, from row 2."]
+}
+
+test "a group's 13th feature is refused, wherever its rows are" {
+  twelve = "Group,Feature\n" + List.filled_by(12, number => "G,F{number}\n").join("")
+  full = "It’s the 13th feature of “G”, and a group holds at most 12."
+  expect problems(twelve + "G,\nH,X") == []
+  expect problems(twelve + "G,X") == ["14: {full}"]
+  expect problems(twelve + "H,X\ng,Y\n,Z") == ["15: {full}"]
+}
+
+test "broken quoting is refused at its row" {
+  (separator, broken, why) = each(
+    (",", "\"A\nG,B", "a quote isn't closed"),
+    ("\t", "\"A\nG\tB", "a quote isn't closed"),
+    (",", "\"A\"B", "there's text after a cell's closing quote"),
+    ("\t", "\"A\"B", "there's text after a cell's closing quote"),
+    (",", "A\"B", "an unquoted cell contains a quote"),
+  )
+  expect problems("Group,Feature\nG,\"x\ny\"\n\nG,".replace(",", separator) + broken)
+    == ["4: The quoting is broken: {why}."]
+}
