@@ -3,6 +3,7 @@ import json
 import widgets/toasts
 import ./rules/document { Document }
 import ./rules/file_keys { key_problem }
+import ./rules/sheet { draft_csv }
 import ./samples { Starter }
 import ./workspace
 
@@ -14,6 +15,16 @@ pub fn save_to_file() {
   }
 
   workspace.download(json.pretty(json.encode(workspace.document)), "json")
+}
+
+pub fn download_draft() {
+  // Importing it would drop a feature that has no name, or merge two groups that share one.
+  if workspace.draft.naming_problem() is some(problem) {
+    toasts.show("Nothing was downloaded. {problem} Change that first.", kind: :error, duration: 0s)
+    return
+  }
+
+  workspace.download(draft_csv(workspace.draft), "draft.csv")
 }
 
 pub action open_file(file: File) {

@@ -328,3 +328,31 @@ test "a need that a file lists twice is named once, and a feature never needs it
   tab.click("Sender MAY have EXI")
   expect tab.texts(css("label small")) == ["Still needs XML", "Needs XML"]
 }
+
+test "the draft is downloaded with its own clauses, and never the page's numbers" {
+  tab = open_tab("/")
+  tab.click("New")
+  tab.click("Sample: invoices")
+  tab.click(role(:tab, "Draft standard"))
+  tab.click("Edit CII")
+  tab.type("Clause", "4.10")
+  tab.click("Save")
+  tab.click("Download draft")
+  expect tab.downloads()[0].name == "building-trades-profile.draft.csv"
+  lines = tab.downloads()[0].text().lines()
+  expect lines.size == 13
+  expect lines[0] == "Clause,Group,Essential group,Feature,Needs,Note"
+  expect lines[2] == `4.10,Syntax,yes,CII,,"XML, as industry likes it."`
+  expect lines[6] == ",Delivery,yes,Access point,UBL; Tax number,Through a shared network."
+  expect lines[12] == ",Extras,no,Reverse charge,Tax number,The buyer accounts for tax."
+}
+
+test "a draft with a blank or repeated name isn't downloaded, since it wouldn't come back" {
+  (was, now) = each(("CoAP", " "), ("CoAP", "http"), ("Encoding", ""), ("Encoding", "transport"))
+  tab = open_blank_tab()
+  tab.store(:local, "document", numbered_file.replace(was, now))
+  tab.visit("/")
+  tab.click(role(:tab, "Draft standard"))
+  tab.click("Download draft")
+  expect tab.downloads().is_empty() and tab.has_text(css(".toast"), "Nothing was downloaded")
+}

@@ -1,4 +1,4 @@
-// Splits a CSV file, or cells that were pasted, into the rows that a spreadsheet would show.
+// The rows that a spreadsheet would show, to and from a CSV file or cells that were pasted.
 import csv
 import unicode
 
@@ -27,4 +27,13 @@ pub fn read_grid(text: Str, separator: csv.Separator) -> Grid {
     if cells.any(cell => cell != "") { rows.push(Row { number, cells }) }
     number += 1
   }
+}
+
+// The writer for people keeps a cell from running as a formula, but it also quotes every cell of a
+// row that has a semicolon. So it's kept for a row with a formula's sign, or with its own mark.
+pub fn csv_line(cells: [Text]) -> Text {
+  has_sign = cells.any(cell => cell.bytes.any(byte => byte is '=' | '+' | '-' | '@' | '\''))
+  var writer = if has_sign { csv.Writer.for_people(',') } else { csv.Writer.for_programs(',') }
+  writer.write_row(cells)
+  writer.take_text()
 }

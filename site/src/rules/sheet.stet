@@ -1,8 +1,7 @@
-// Reads a draft from a spreadsheet, or finds all that's wrong with it. It knows nothing of the
-// draft that's open.
+// A draft as a spreadsheet has it. Reading one knows nothing of the draft that's open.
 import unicode
-import ./cells { Grid, Problem, Row, read_grid }
-import ./draft { max_group_size }
+import ./cells { Grid, Problem, Row, csv_line, read_grid }
+import ./draft { Draft, max_group_size }
 import ./naming { name_key }
 
 pub table Heading | title: Str {
@@ -37,6 +36,26 @@ pub type Sheet {
 pub data Faulty { problems: List<Problem> }
 
 type Columns = Map<Heading, Int>
+
+pub fn draft_csv(draft: Draft) -> Text {
+  var text = "\u{feff}"  // Excel needs this mark to read UTF-8.
+  text.add(csv_line(Heading.all.filter(it => it != :was).map(heading => Text(heading.title))))
+  for group_id, group in draft.groups {
+    essential: Text = if group.is_essential { "yes" } else { "no" }
+    members = draft.members(group_id)
+    if members.is_empty() { text.add(csv_line(["", group.name, essential, "", "", ""])) }
+    for id in members {
+      feature = draft.features[id]
+      needs = needs_cell(draft.names(feature.distinct_needs(id)))
+      text.add(csv_line([feature.clause, group.name, essential, feature.name, needs, feature.note]))
+    }
+  }
+
+  text
+}
+
+// The space keeps a separator from running into a semicolon that begins the next name.
+pub fn needs_cell(names: [Text]) -> Text { names.map(name => name.replace(";", ";;")).join("; ") }
 
 pub fn read_sheet(text: Str) -> Sheet fails Faulty {
   (by_commas, by_tabs) = (read_grid(text, ','), read_grid(text, '\t'))

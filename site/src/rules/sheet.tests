@@ -1,3 +1,6 @@
+import csv
+import ./generated { FeatureCount, any_draft }
+
 fn problems(text: Str) -> List<Text> {
   _ = read_sheet(text) catch faulty {
     return faulty.problems.map(problem => "{problem.row}: {problem.sentence}")
@@ -104,4 +107,14 @@ test "broken quoting is refused at its row" {
   )
   expect problems("Group,Feature\nG,\"x\ny\"\n\nG,".replace(",", separator) + broken)
     == ["4: The quoting is broken: {why}."]
+}
+
+test "a download reads back with its groups and features, and has no formula" (size: FeatureCount) {
+  draft = any_draft(size)
+  text = draft_csv(draft)
+  sheet = read_sheet(text)
+  expect sheet.groups
+    == draft.groups.values().map(it => SheetGroup { name: it.name, is_essential: it.is_essential })
+  expect names(sheet) == draft.names(draft.in_order())
+  expect not csv.rows(text, ',').any(row => row.any(cell => cell.starts_with("=")))
 }

@@ -3,6 +3,7 @@ import icons { Icon }
 import page
 import extra/sortable
 import widgets/toasts
+import ../documents
 import ../rules/draft { Feature, FeatureId, Group, GroupId, max_group_size }
 import ../rules/wording { listing }
 import ../workspace
@@ -39,6 +40,9 @@ pub view DraftBoard() {
       "List what the draft standard offers. Put alternatives in one group, and say what each one needs."
     </p>
     <div class="row">
+      <button on.click={documents.download_draft()}>
+        <Icon name={icons.download}/>"Download draft"
+      </button>
       <button on.click={@form = :titles(workspace.document.titles())}>"Edit titles"</button>
       <button class="primary" on.click={@form = :group(page.uuid(), Group { name: "" })}>
         <Icon name={icons.plus}/>"Add group"
