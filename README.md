@@ -66,7 +66,8 @@ The ticket leaves these open, so they're this page's choices:
 - A name that's respelled only in its case or spacing is the same feature or group, and is listed as
   renamed. A group is spelled as on its first row.
 - The order *changes* if groups or features that remain would be in another order in the table.
-- A name, clause or note that differs from its cell only by spaces at its ends is kept as it is.
+- A name, clause or note that differs from its cell only by spaces at its ends, or in how its lines
+  end, is kept as it is.
 - A need that's listed twice counts once, and a feature's own name under Needs is dropped.
 - An ignored column may have a repeated heading, or none. The Was, Clause and Note of a row with no
   Feature aren't read.

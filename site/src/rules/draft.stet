@@ -82,6 +82,29 @@ pub fn Refusal.sentence(self) -> Text {
 
 pub fn Draft.new() -> Draft { Draft { groups: Map(), features: Map() } }
 
+// Makes a whole draft at once, or none if it would break one of the rules above.
+pub fn Draft.of(
+  take groups: Map<GroupId, Group>,
+  take features: Map<FeatureId, Feature>,
+) -> Draft? {
+  claim if result is some(draft) {
+    identical(draft.groups, groups) and identical(draft.features, features) and is_well_named(draft)
+  }
+
+  for _, feature in features {
+    if not groups.has(feature.group) { return none }
+    if not feature.needs.all(need => features.has(need)) { return none }
+  }
+
+  listed = features.values()
+  for group, _ in groups {
+    if listed.count(feature => feature.group == group) > max_group_size { return none }
+  }
+
+  draft = Draft { groups, features }
+  if draft.naming_problem() is none { draft } else { none }
+}
+
 pub fn Draft.essential_groups(self) -> List<GroupId> {
   @groups.keys().filter(id => @groups.get(id) is some(group) and group.is_essential)
 }

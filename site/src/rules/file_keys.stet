@@ -14,7 +14,9 @@ pub fn key_problem(text: Str) -> Text? {
     else stray_key(profile, "Its profile", ["draft", "decisions"])
     else stray_key(draft, "Its draft", ["groups", "features"])
     else stray_key_by_id(draft.at("groups"), "group", ["name", "is_essential"])
-    else stray_key_by_id(draft.at("features"), "feature", ["name", "group", "note", "needs", "clause"])
+    else stray_key_by_id(draft.at("features"), "feature", [
+      "name", "group", "note", "needs", "clause",
+    ])
     else stray_key_in_list(profile.at("decisions"), "A decision", ["role", "feature", "status"])
     else stray_key_in_list(file.at("ticks"), "A tick", ["role", "feature"])
 }

@@ -20,7 +20,7 @@ const names: List<Text> = [
 
 const clauses: List<Text> = ["", "", "5.1", "5.10", "Annex B, 2|a", "=3"]
 
-fn shuffled(items: [Text]) -> List<Text> {
+pub fn shuffled(items: [Text]) -> List<Text> {
   var mixed = List<Text>()
   for item in items { mixed.insert(Sim.below(mixed.size + 1), item) }
   mixed
