@@ -10,11 +10,7 @@ pub fn revised_draft(document: Document, sheet: Sheet) -> Draft {
   claim is_well_named(result)
 
   // Deleting a feature leaves its ticks behind, and a new one mustn't come by them.
-  claim every tick in document.ticks {
-    if result.features.has(tick.feature) {
-      document.profile.standard.draft.features.has(tick.feature)
-    }
-  }
+  claim every id, _ in result.features { is_open_or_unticked(document, id) }
 
   open = document.profile.standard.draft
   group_ids = match_groups(open, sheet)
@@ -44,6 +40,11 @@ pub fn revised_draft(document: Document, sheet: Sheet) -> Draft {
   Draft.of(groups, features) else panic("a sheet that was accepted makes a valid draft")
 }
 
+spec fn is_open_or_unticked(document: Document, id: FeatureId) -> Bool {
+  document.profile.standard.draft.features.has(id)
+    or every tick in document.ticks { tick.feature != id }
+}
+
 // Returns an id for each of the sheet's groups.
 fn match_groups(open: Draft, sheet: Sheet) -> List<GroupId> {
   by_name = Map.of(open.groups.keys(), id => (name_key(open.groups[id].name), id))
@@ -58,16 +59,25 @@ fn match_groups(open: Draft, sheet: Sheet) -> List<GroupId> {
 // Returns an id for each of the sheet's features. Every Was has its pick before any row goes by its
 // own name.
 fn match_features(document: Document, sheet: Sheet) -> List<FeatureId> {
+  claim every id in result { is_open_or_unticked(document, id) }
+
   open = document.profile.standard.draft.features
   var unclaimed = Map.of(open.keys(), id => (name_key(open[id].name), id))
   var by_was = List<FeatureId?>()
   for row in sheet.features {
+    invariant every _, id in unclaimed { open.has(id) }
+    invariant every it in by_was { if it is some(id) { open.has(id) } }
+
     by_was.push(if row.was is some(was) { unclaimed.swap_remove(name_key(was)) } else { none })
   }
 
   var used = Set.of(open.keys() + document.ticks.map(tick => tick.feature))
   var ids = List<FeatureId>()
   for at, row in sheet.features {
+    invariant every _, id in unclaimed { open.has(id) }
+    invariant every tick in document.ticks { used.has(tick.feature) }
+    invariant every id in ids { is_open_or_unticked(document, id) }
+
     matched = by_was[at] else unclaimed.swap_remove(name_key(row.name))
     ids.push(matched else new_id(row.name, edit used))
   }
@@ -76,6 +86,8 @@ fn match_features(document: Document, sheet: Sheet) -> List<FeatureId> {
 }
 
 fn new_id(name: Str, edit used: Set<Text>) -> Text {
+  claim not (old used).has(result) and every other in old used { used.has(other) }
+
   var id = name_key(name)
   while not used.add(id) { id.add("+") }
   id
