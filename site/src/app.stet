@@ -9,6 +9,7 @@ import ./rules/ripple
 import ./views/checklists { Checklists }
 import ./views/draft_board { DraftBoard }
 import ./views/editor { Editor }
+import ./views/import_preview
 import ./views/remedy_list
 import ./views/requirements_table { RequirementsTable }
 import ./views/toolbar { Toolbar }
@@ -26,10 +27,13 @@ claim before workspace.decide(decision) {
 // remedy.
 claim never uses workspace.commit except [
   workspace.decide, workspace.apply, workspace.redraft, workspace.tick, workspace.clear_ticks,
-  workspace.retitle, documents.replace_with,
+  workspace.retitle, workspace.revise, documents.replace_with,
 ]
 
 claim never uses workspace.apply except [remedy_list.RemedyButton]
+
+// An import is made only from its preview.
+claim never uses workspace.revise except [import_preview.ImportPreview]
 
 // So no question that's added later can be answered about a document that has since changed.
 claim never uses dialog.confirm except [workspace.confirm]

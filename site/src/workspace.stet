@@ -9,6 +9,7 @@ import ./rules/draft { Draft, FeatureId }
 import ./rules/one_sided { one_sided_warning }
 import ./rules/profile { Decision, Role }
 import ./rules/remedies { Remedy }
+import ./rules/revision { Revision }
 import ./rules/ripple { casualties, objection, ripple }
 import ./rules/verdict { judge }
 import ./rules/wording { file_name }
@@ -78,8 +79,12 @@ pub fn confirm(question: Str, detail: Str, accept: Str, is_destructive: Bool = f
     await dialog.confirm(question, detail: detail, accept: accept, is_destructive: is_destructive)
   if not is_yes { return false }
   if @document.is_same_as(before) { return true }
-  toasts.show("Another tab has changed the profile, so nothing was done.", kind: :warning)
+  say_outdated()
   false
+}
+
+fn say_outdated() {
+  toasts.show("Another tab has changed the profile, so nothing was done.", kind: :warning)
 }
 
 // Makes a decision, but asks first if it would overturn an earlier one.
@@ -104,6 +109,14 @@ pub fn redraft(changed: Draft) {
   news = casualties(@profile, after)
   commit(Document { ..@document, profile: after })
   if not news.is_empty() { toasts.show(news, kind: :warning, duration: 0s) }
+}
+
+// Puts in place the very document that was previewed, unless the one that it was made from has
+// gone.
+pub fn revise(revision: Revision) {
+  if not @document.is_same_as(revision.before) { return say_outdated() }
+  commit(revision.after)
+  toasts.show("Imported the draft. Undo brings back the earlier one.")
 }
 
 pub fn retitle(title: Text, draft_title: Text) {

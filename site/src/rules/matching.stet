@@ -66,7 +66,9 @@ fn match_features(document: Document, sheet: Sheet) -> List<FeatureId> {
   var by_was = List<FeatureId?>()
   for row in sheet.features {
     invariant every _, id in unclaimed { open.has(id) }
-    invariant every it in by_was { if it is some(id) { open.has(id) } }
+    invariant every it in by_was {
+      if it is some(id) { open.has(id) }
+    }
 
     by_was.push(if row.was is some(was) { unclaimed.swap_remove(name_key(was)) } else { none })
   }

@@ -9,9 +9,10 @@ import ../rules/wording { listing }
 import ../workspace
 import ./feature_form { FeatureForm }
 import ./group_form { GroupForm }
+import ./import_dialog { ImportDialog }
 import ./title_form { TitleForm }
 
-type Form = titles((Text, Text)) | group(GroupId, Group) | feature(FeatureId, Feature)
+type Form = titles((Text, Text)) | group(GroupId, Group) | feature(FeatureId, Feature) | sheet
 data Line { id: FeatureId, feature: Feature }
 
 var form: Form? = none
@@ -40,6 +41,7 @@ pub view DraftBoard() {
       "List what the draft standard offers. Put alternatives in one group, and say what each one needs."
     </p>
     <div class="row">
+      <button on.click={@form = :sheet}><Icon name={icons.upload}/>"Import draft"</button>
       <button on.click={documents.download_draft()}>
         <Icon name={icons.download}/>"Download draft"
       </button>
@@ -66,6 +68,7 @@ pub view DraftBoard() {
     some(:titles(titles)) => <TitleForm start={titles} on.close={@form = none}/>
     some(:group(id, group)) => <GroupForm id={id} start={group} on.close={@form = none}/>
     some(:feature(id, feature)) => <FeatureForm id={id} start={feature} on.close={@form = none}/>
+    some(:sheet) => <ImportDialog on.close={@form = none}/>
     none => {}
   }
 }
