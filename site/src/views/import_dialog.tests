@@ -1,5 +1,5 @@
 import test_tabs { BrowserTab, css, open_tab, role, wait }
-import ../helpers { open_document }
+import ../helpers { open_document, status }
 import ../samples { Starter }
 
 with test_tabs
@@ -118,4 +118,209 @@ test "a file that isn't UTF-8 is refused" {
   bytes.push(0xe9)
   choose_file(tab, bytes)
   expect tab.has_text(css(".problems"), "can’t be read as UTF-8") and not tab.is_visible("Confirm")
+}
+
+const second_sheet = """
+  Group,Feature,Was,Needs
+  Encoding,JSON,,
+  Encoding,XML,,
+  Transport,HTTPS,,TLS 1.3
+  Transport,"MQTT, v5",,TLS 1.3; XML
+  Security,TLS 1.3,TLS,
+  Encoding,CBOR,,
+  """
+
+fn decided_on_first_sheet() -> BrowserTab {
+  tab = open_draft(:blank)
+  paste(tab, first_sheet)
+  tab.click("Confirm")
+  tab.click(role(:tab, "Profile"))
+  tab.click("MQTT, v5: required for senders")
+  tab.click("XML: forbidden for senders")
+  tab.click("HTTPS: required for receivers")
+  tab.click("EXI: forbidden for receivers")
+  tab.click(role(:tab, "Checklist"))
+  tab.click("Sender MUST have TLS")
+  tab
+}
+
+test "a revision's preview says all that would change, and Cancel changes nothing" {
+  tab = decided_on_first_sheet()
+  before = tab.stored(:local, "document")
+  paste(tab, second_sheet)
+  expect previewed(tab) == [
+    "Decisions withdrawn (2)",
+    "“MQTT, v5 required for senders”, since it clashes with the newer “XML forbidden for senders”: MQTT, v5 would depend on XML.",
+    "“EXI forbidden for receivers”, since EXI is removed.",
+    "Features added (1)",
+    "CBOR Group: Encoding",
+    "Features removed (1)",
+    "EXI Group: Encoding Clause: 5.2 Needs: XML",
+    "Features renamed (1)",
+    "TLS 1.3 Name: TLS → TLS 1.3",
+    "Features changed (1)",
+    "MQTT, v5 Needs: TLS; JSON → TLS 1.3; XML",
+    "The order doesn’t change.",
+    "Statuses changed (3)",
+    "JSON For senders: required → optional",
+    "MQTT, v5 For senders: required → forbidden",
+    "TLS 1.3 For senders: required → optional",
+    "The verdict afterward",
+    "{leaky} Encoding.",
+  ]
+  tab.press("ctrl+z")
+  tab.click("Cancel")
+  expect tab.count(css("dialog")) == 0 and tab.stored(:local, "document") == before
+}
+
+test "a revision keeps clauses, decisions and ticks, and is one step for Undo" {
+  tab = decided_on_first_sheet()
+  before = tab.stored(:local, "document")
+  paste(tab, second_sheet)
+  tab.click("Confirm")
+  expect tab.texts(css(".board .badge")) == ["Essential", "Essential", "Not essential"]
+  tab.click(role(:tab, "Requirements"))
+  expect tab.texts(css("tbody strong")) == ["JSON", "XML", "CBOR", "HTTPS", "MQTT, v5", "TLS 1.3"]
+  expect tab.texts(css("tbody tr:has(strong) td:first-child"))
+    == ["5.1", "5.2", "", "6.1", "6.2", ""]
+  tab.click(role(:tab, "Checklist"))
+  expect tab.texts(css(".role-receiver .is-required + strong")) == ["HTTPS", "TLS 1.3"]
+  expect tab.is_checked("Sender MAY have TLS 1.3")
+
+  paste(tab, second_sheet)
+  expect tab.is_visible("No changes") and not tab.is_visible("Confirm")
+  tab.click("Close")
+  tab.click("Undo")
+  expect tab.stored(:local, "document") == before
+}
+
+test "a download says No changes, and fills a blank draft with the same, whatever its names" {
+  tab = open_draft(:invoices)
+  choose_file(tab, download(tab, "Download draft"))
+  expect tab.is_visible("No changes")
+  tab.click("Close")
+  tab.click(role(:tab, "Requirements"))
+  expect tab.texts(css("tbody tr:has(strong) td"))[0] == "§1.1" and tab.is_disabled("Undo")
+
+  tab.click(role(:tab, "Draft standard"))
+  tab.click("Add group")
+  tab.type("Name", "Later")
+  tab.click(role(:checkbox, "Essential"))
+  tab.click("Save")
+  for name in ["=1+1", `Débit; "net"`] {
+    tab.click("Add feature to Extras")
+    tab.type("Name", name)
+    tab.click("Save")
+    tab.click("Edit UBL")
+    tab.type("Needs", name)
+    tab.click(role(:option, name))
+    tab.click("Save")
+  }
+
+  file = download(tab, "Download draft")
+  expect file.ends_with(",Later,no,,,\r\n")
+  choose_file(tab, file)
+  expect tab.is_visible("No changes")
+  tab.click("Close")
+
+  blank = open_draft(:blank, browser: "colleague")
+  choose_file(blank, file)
+  blank.click("Confirm")
+  expect blank.texts(css(".line"))[0] == `UBL needs =1+1 and Débit; "net"`
+  expect blank.texts(css(".board section")) == tab.texts(css(".board section"))
+  expect download(blank, "Download draft") == file
+}
+
+test "new needs are judged on the finished draft, and not one at a time" {
+  tab = open_draft(:cold_chain)
+  file = download(tab, "Download draft")
+  choose_file(tab, file.replace("MQTT,TLS 1.3", "MQTT,XML").replace("alarms,MQTT", "alarms,HTTPS"))
+  expect previewed(tab)[0] == "No decision is withdrawn."
+  tab.click("Confirm")
+  tab.click(role(:tab, "Profile"))
+  expect status(tab, "MQTT for senders") == "Forbidden"
+  expect status(tab, "MQTT for receivers") == "Forbidden"
+  expect status(tab, "HTTPS for receivers") == "Required"
+  expect status(tab, "Live alarms for receivers") == "Required"
+}
+
+fn with_alarms_renamed(file: Str) -> Text {
+  file
+      .replace("Needs,Note", "Needs,Note,Was")
+      .replace("Live alarms", "Push alarms")
+      .replace("gets warm.", "gets warm.,Live alarms")
+    + ",Extras,,Live alarms,,,\r\n"
+}
+
+test "a renamed feature keeps its decisions, and a new one of its old name has none" {
+  tab = open_draft(:cold_chain)
+  choose_file(tab, with_alarms_renamed(download(tab, "Download draft")))
+  expect previewed(tab)[0] == "No decision is withdrawn."
+  tab.click("Confirm")
+  tab.click(role(:tab, "Profile"))
+  expect status(tab, "Push alarms for receivers") == "Required"
+  expect status(tab, "Live alarms for senders") == "Optional"
+  expect status(tab, "Live alarms for receivers") == "Optional"
+}
+
+test "nothing is imported once another tab has changed the profile, until it's previewed again" {
+  tab = open_draft(:cold_chain)
+  paste(tab, with_alarms_renamed(download(tab, "Download draft")))
+  other = open_tab("/")
+  other.click("JSON: required for senders")
+  theirs = other.stored(:local, "document")
+  wait(1s)
+  expect tab.has_text(role(:alert), "Another tab has changed the profile, so nothing will be")
+  expect tab.is_disabled("Confirm") and tab.stored(:local, "document") == theirs
+
+  tab.click("Back")
+  tab.click("Preview")
+  tab.click("Confirm")
+  wait(1s)
+  expect status(other, "JSON for senders") == "Required"
+  expect status(other, "Push alarms for receivers") == "Required"
+}
+
+test "the verdict afterward comes with the warning that the import would bring" {
+  tab = open_tab("/")
+  tab.click("JSON: required for senders")
+  tab.click("Uptime: forbidden for receivers")
+  paste(tab, "Group,Feature,Needs\nEncoding,JSON,Uptime\n,Uptime")
+  expect tab.texts(css(".afterward p")) == [
+    "No receiver can conform to this profile as it stands.",
+    "Senders must have JSON and Uptime, which receivers must not have.",
+  ]
+}
+
+// `group_of` gives the group of each of the 240 features.
+fn large_sheet(group_of: fn(Int) -> Int) -> Text {
+  "FEATURE\tgroup\n" + List.filled_by(240, at => "Feature {at}\tGroup {group_of(at)}\n").join("")
+}
+
+test "240 pasted rows can be confirmed on a phone, and two full groups can exchange features" {
+  set_time_limit(480s)
+  tab = open_draft(:blank)
+  tab.resize(390, 700)
+  paste(tab, large_sheet(at => at / 12))
+  expect tab.texts(css("summary")) == ["Groups added (20)", "Features added (240)"]
+  tab.click(css("summary", text: "Features added (240)"))
+  expect tab.is_visible("Feature 239") and not tab.overflows_horizontally(css(".scroll"))
+  for button in ["Back", "Cancel", "Confirm"] {
+    box = tab.bounding_box(button)
+    expect box.x >= 0.0 and box.x + box.width <= 390.0
+    expect box.y >= 0.0 and box.y + box.height <= 700.0
+  }
+
+  tab.click("Confirm")
+  tab.click(role(:tab, "Profile"))
+  tab.click("Feature 0: required for senders")
+  paste(tab, large_sheet(at => if at == 0 { 19 } else if at == 239 { 0 } else { at / 12 }))
+  expect previewed(tab)[..5].join(" | ")
+    == "No decision is withdrawn. | Features changed (2) | "
+      + "Feature 0 Group: Group 0 → Group 19 | Feature 239 Group: Group 19 → Group 0 | "
+      + "The order of the groups changes, and that of the features."
+  tab.click("Confirm")
+  tab.click(role(:tab, "Profile"))
+  expect status(tab, "Feature 0 for senders") == "Required"
+  expect tab.texts(css("[aria-label='Group 19'] h3"))[0] == "Feature 0"
 }
