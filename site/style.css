@@ -65,7 +65,15 @@ h2 { margin: 0; font-family: var(--font-heading); font-size: 1.25rem; }
 /* Only the middle of an import's dialogs scrolls, so that their buttons stay in reach. */
 dialog.import { display: flex; flex-direction: column; gap: 0.75rem; width: 46rem; overflow-wrap: anywhere; }
 dialog.import > * { margin: 0; }
-dialog.import > .scroll { display: grid; grid-template-columns: minmax(0, 1fr); gap: 0.75rem; overflow-y: auto; }
+
+dialog.import > .scroll {
+  display: grid;
+  grid-template-columns: minmax(0, 1fr);
+  gap: 0.75rem;
+  margin-inline: -0.5rem;
+  padding-inline: 0.5rem;
+  overflow-y: auto;
+}
 
 @media print {
   body { min-height: 0; background: none; }

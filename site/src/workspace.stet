@@ -116,7 +116,6 @@ pub fn redraft(changed: Draft) {
 pub fn revise(revision: Revision) {
   if not @document.is_same_as(revision.before) { return say_outdated() }
   commit(revision.after)
-  toasts.show("Imported the draft. Undo brings back the earlier one.")
 }
 
 pub fn retitle(title: Text, draft_title: Text) {

@@ -1,3 +1,10 @@
+/* A shadow along the bottom says that there's more, until the end scrolls in and covers it. */
+.scroll {
+  background:
+    linear-gradient(transparent, var(--popover) 50%) bottom / 100% 3rem no-repeat local,
+    linear-gradient(transparent, #80808066) bottom / 100% 1rem no-repeat;
+}
+
 section { display: grid; gap: 0.25rem; }
 h3, summary { margin: 0; font-size: 1rem; font-weight: 700; }
 details { margin: 0; padding: 0; border: 0; }
