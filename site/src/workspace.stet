@@ -114,6 +114,9 @@ pub fn redraft(changed: Draft) {
 // Puts in place the very document that was previewed, unless the one that it was made from has
 // gone.
 pub fn revise(revision: Revision) {
+  claim before commit(next) { identical(next, revision.after) }
+  claim before commit(_) { Document.is_same_as(other: revision.before) returned true }
+
   if not @document.is_same_as(revision.before) { return say_outdated() }
   commit(revision.after)
 }

@@ -1,3 +1,4 @@
+import json
 import sim
 import ./document { Tick }
 import ./fixtures { small_profile }
@@ -36,6 +37,16 @@ test "a new feature doesn't get the tick of one that was deleted" {
   document = Document { ..holding(Draft()), ticks: [Tick { role: :sender, feature: "tls" }] }
   draft = revised_draft(document, read_sheet("Group,Feature\nG,TLS"))
   expect Document { ..document, profile: Profile(Standard(draft)) }.ticked(:sender).is_empty()
+}
+
+test "an import mends a kept draft whose names are blank or repeated" {
+  kept = json.encode(small_profile([]).standard.draft)
+    .replace("CBOR", "json")
+    .replace("HTTP", " ")
+    .replace("Transport", "ENCODING")
+  sheet = read_sheet("Group,Feature\nEncoding,JSON\n,COAP")
+  draft = revised_draft(holding(json.decode<Draft>(kept)), sheet)
+  expect draft.names(draft.in_order()) == ["JSON", "COAP"] and draft.groups.size == 1
 }
 
 test "any sheet gives the draft that a plain model does" (size: FeatureCount) {

@@ -20,6 +20,7 @@ table Dialog     | subject: Subject? | button: Str {
   edit_titles    | some(:titles)     | "Save"
   overturn       | none              | "Go ahead"
   replace        | none              | "Replace"
+  preview        | none              | "Confirm"
 }
 
 table Change    | subject: Subject {
@@ -51,6 +52,12 @@ fn Dialog.open(self, tab: BrowserTab) {
     :replace => {
       tab.click("New")
       tab.click("Blank draft")
+    }
+    :preview => {
+      tab.click(role(:tab, "Draft standard"))
+      tab.click("Import draft")
+      tab.type("Or paste cells", "Group,Feature\nTimestamps,Uptime")
+      tab.click("Preview")
     }
   }
 }

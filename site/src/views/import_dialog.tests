@@ -313,7 +313,7 @@ test "240 pasted rows can be confirmed on a phone, and two full groups can excha
 
   tab.click("Confirm")
   tab.click(role(:tab, "Profile"))
-  tab.click("Feature 0: required for senders")
+  tab.click(css("[aria-label='Feature 0: required for senders']"))
   paste(tab, large_sheet(at => if at == 0 { 19 } else if at == 239 { 0 } else { at / 12 }))
   expect previewed(tab)[..5].join(" | ")
     == "No decision is withdrawn. | Features changed (2) | "
