@@ -13,7 +13,7 @@ fn open_draft(starter: Starter, browser: Str = "tab") -> BrowserTab {
 fn paste(tab: BrowserTab, cells: Str) {
   tab.click(role(:tab, "Draft standard"))
   tab.click("Import draft")
-  tab.type("Or paste cells", cells)
+  tab.paste("Or paste cells", cells)
   tab.click("Preview")
 }
 
@@ -298,7 +298,7 @@ fn large_sheet(group_of: fn(Int) -> Int) -> Text {
 }
 
 test "240 pasted rows can be confirmed on a phone, and two full groups can exchange features" {
-  set_time_limit(480s)
+  set_time_limit(120s)
   tab = open_draft(:blank)
   tab.resize(390, 700)
   paste(tab, large_sheet(at => at / 12))
@@ -313,7 +313,7 @@ test "240 pasted rows can be confirmed on a phone, and two full groups can excha
 
   tab.click("Confirm")
   tab.click(role(:tab, "Profile"))
-  tab.click(css("[aria-label='Feature 0: required for senders']"))
+  tab.click("Feature 0: required for senders")
   paste(tab, large_sheet(at => if at == 0 { 19 } else if at == 239 { 0 } else { at / 12 }))
   expect previewed(tab)[..5].join(" | ")
     == "No decision is withdrawn. | Features changed (2) | "
