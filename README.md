@@ -59,7 +59,8 @@ Where new needs set decisions at odds, the newer wins, judged once on the finish
 A faulty sheet changes nothing, and all its problems are listed with their row numbers. Otherwise a
 preview shows each decision that would be withdrawn and why, what's added, removed, renamed or
 changed, whether the order changes, each status that changes, the verdict afterward and the columns
-ignored. Confirming is one step for Undo, and isn't possible once another tab has changed the profile.
+ignored. A list of more than 12 starts folded, but the withdrawn decisions never do. Confirming is one
+step for Undo, and isn't possible once another tab has changed the profile.
 
 The ticket leaves these open, so they're this page's choices:
 
@@ -135,16 +136,22 @@ panics, and only the verdict is proved to come to an end.
 | Each one-sided feature is found once, and no other. There's a warning just when there's such a feature. | one_sided.stet | That it names those features, in order, that it's beside each verdict, and the verdict's color |
 | A remedy closes its gap, opens no other, withdraws none of your decisions, and leaves a product that can conform for each role. A gap has one just when some feature of its group is forbidden to neither side. | remedies.stet | That it does what its button says, and their order |
 | The needs to show for a feature are those that it lists, each once, and never itself. | draft.stet | Their order, and that each screen and download uses them |
-| Each feature appears exactly once per role in the checklist, with its status. | checklist.stet | Its ticks, hints and counts, and the Markdown download |
-| Each feature has exactly one row in the requirements table, with its name, its group and both statuses. | requirements.stet | Its clause numbers and needs, and the downloads, with the CSV's last column |
+| Each feature appears exactly once per role in the checklist, with its status. | checklist.stet | Its clauses, ticks, hints and counts, and the Markdown download |
+| Each feature has exactly one row in the requirements table, with its name, its group and both statuses. Once any feature has a clause, each row has its feature's own. | requirements.stet | The page's own numbers, its needs, and the downloads, with the CSV's last column |
 | A set of features is called conforming just when it meets the definition above. | product.stet | Which features the checklist counts as ticked |
+| An import makes up no decision. It withdraws one just when its feature has gone, or it can't stand with a newer one that's kept. The titles and ticks stay, and a new feature has no tick. | revision.stet | Reading the sheet, which open feature each row is, and that the new draft is what the sheet says |
+| For the preview, each decision that's withdrawn is found, with a true reason. So is each group and feature that's added, removed or changed, and each remaining feature whose status changes, once and with no others. | revision.stet | The wording, the befores and afters, whether the order changes, the verdict that's shown and the ignored columns |
 
-The claims in app.stet are about the page itself, and rest on Stet's experimental model of a page.
+An import's result is a profile like any other, so the rules above hold after it too.
+
+The claims in app.stet and workspace.stet are about the page itself, and rest on Stet's experimental model of a page.
 
 - When there's a question to ask, `workspace.decide` isn't called without a yes. Nothing else
-  commits a change but a remedy's button, an edit to the draft, the titles or the ticks, and New or
-  Open. So a status button can't make its decision in some other way. That each button proposes the
-  decision on its label is only tested.
+  commits a change but a remedy's button, an edit to the draft, the titles or the ticks, an import,
+  and New or Open. So a status button can't make its decision in some other way. That each button
+  proposes the decision on its label is only tested.
+- Only the preview can make an import. It commits nothing but the revision's own document, and only
+  after finding that the one it was made from is still open.
 - Every yes-or-no question is asked by `workspace.confirm`. That it ignores a yes once another tab
   has changed the profile is only tested.
 
@@ -153,11 +160,18 @@ These are **checked at run time**:
 - A draft that's read is refused if it names a group or a need that it doesn't list, or has a group
   of more than 12. It's proved that no edit makes such a draft.
 - A decision or a move has to name a feature of the draft.
+- The draft that's made from a sheet is checked for all of that, and for a blank or repeated name,
+  before it's previewed. That an accepted sheet always passes is only tested.
 
 Undo, a second tab and the download of an unreadable profile are also **only tested**. Tests on
 generated drafts of up to 12 features, with awkward names and ids, read back the plugs, the warning,
 the needs, the table, the checklists, both downloads and a saved file. The search is also compared
 with trying every pair of products, on drafts of six features.
+
+That importing a download changes nothing is only tested too, on generated names, clauses and notes
+full of quotes, semicolons, formulas and line breaks. Generated sheets are imported and compared with
+a plain model, and with making just the changes that their preview lists, and the result is saved and
+opened again.
 
 ## How long it takes
 
@@ -175,10 +189,14 @@ timed by hand, in the built site.
 The hardest has about 700 dead ends in a group, of a possible 4,096. Nothing proves that there's no
 harder one.
 
+An import's preview runs that search once. Timed in the same way, it took at most 0.3 s for 240 rows,
+with no needs or with chains of them, and 0.6 s for 1,200 rows with no needs.
+
 ## The code
 
 site/src/rules has the rules, with no vars or views. workspace.stet has the open document and its
-history, documents.stet opens and saves files, and site/src/views draws it all.
+history, documents.stet opens and saves files, and site/src/views draws it all. An import goes through
+cells.stet, sheet.stet, matching.stet, revision.stet and preview.stet, in that order.
 
 It uses Stet's look, data table, sortable lists, undo, file button, icons, dialogs, toasts, tabs,
 menu, tooltips, shortcuts and MultiSelect. It leaves out these parts, which might have fitted:
@@ -190,3 +208,7 @@ menu, tooltips, shortcuts and MultiSelect. It leaves out these parts, which migh
 - Panes would fill the window and stay side by side, while this page scrolls, and stacks on a phone.
 - The plugs aren't zoomable, since they're always drawn at a width that can be read.
 - A tree view can't show dependencies that are shared or circular.
+- An import's preview is lists, and not a data table, since each entry has just the details that
+  changed. A diff view compares lines of text, so it couldn't tell a rename from a replacement.
+- The import has no drop zone, since that also takes pasted files, and a spreadsheet may copy a
+  picture along with its cells.

@@ -3,7 +3,7 @@
 import ./document { Document }
 import ./draft { Draft, FeatureId, GroupId, is_well_named }
 import ./matching { revised_draft }
-import ./profile { Decision, Role, Status, overturns }
+import ./profile { Decision, Role, overturns }
 import ./sheet { Sheet }
 
 pub type Revision { pub readonly before: Document, pub readonly after: Document }

@@ -7,7 +7,7 @@ import ./sheet { read_sheet }
 
 expect not is_reordered(["a", "b", "c"], ["x", "a", "c"]) and is_reordered(["a", "b"], ["b", "a"])
 
-fn revising(decisions: [(Role, Status, Str)], text: Str) -> Revision {
+fn revising(decisions: [(Role, profile.Status, Str)], text: Str) -> Revision {
   document = Document {
     title: "Barns",
     draft_title: "Farm Link",
