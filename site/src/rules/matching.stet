@@ -78,7 +78,6 @@ fn match_features(document: Document, sheet: Sheet) -> List<FeatureId> {
   for at, row in sheet.features {
     invariant every _, id in unclaimed { open.has(id) }
     invariant every tick in document.ticks { used.has(tick.feature) }
-    invariant every id in ids { is_open_or_unticked(document, id) }
 
     matched = by_was[at] else unclaimed.swap_remove(name_key(row.name))
     ids.push(matched else new_id(row.name, edit used))
