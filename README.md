@@ -150,8 +150,8 @@ The claims in app.stet and workspace.stet are about the page itself, and rest on
   commits a change but a remedy's button, an edit to the draft, the titles or the ticks, an import,
   and New or Open. So a status button can't make its decision in some other way. That each button
   proposes the decision on its label is only tested.
-- Only the preview can make an import. It commits nothing but the revision's own document, and only
-  after finding that the one it was made from is still open.
+- Only the preview calls `workspace.revise`. That commits nothing but the revision's own document, and
+  only while the one that it was made from is still open.
 - Every yes-or-no question is asked by `workspace.confirm`. That it ignores a yes once another tab
   has changed the profile is only tested.
 

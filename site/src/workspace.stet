@@ -115,7 +115,7 @@ pub fn redraft(changed: Draft) {
 // gone.
 pub fn revise(revision: Revision) {
   claim before commit(next) { identical(next, revision.after) }
-  claim before commit(_) { Document.is_same_as(other: revision.before) returned true }
+  claim before commit(_) { (old @document).is_same_as(revision.before) }
 
   if not @document.is_same_as(revision.before) { return say_outdated() }
   commit(revision.after)
