@@ -20,6 +20,7 @@ Chromium.
   no warnings, and has a last column, "Essential group", of `yes` or `no`. The Markdown download has
   the verdict, the table and both checklists.
 - **Checklist** is for implementers, who tick what their product has and see whether it conforms.
+  Under the lists, **These two products** tries the ticked sender against the ticked receiver.
 - **Draft standard** is where you enter your own groups, features and dependencies, or bring them in
   from a spreadsheet, as described below. The two samples under **New** are made up.
 
@@ -30,6 +31,26 @@ an open form or question is about, the page says so, and doesn't act on it.
 If the browser's copy can't be read, the page shows the sample, with a warning whose button downloads
 that text exactly as it was kept. At the first change the warning goes, and the text is moved to the
 storage key `document.unread`, which only the browser's developer tools can reach.
+
+## Trying two products
+
+**These two products** draws the ticked sender and receiver as plugs, with every ticked feature. If
+they share a feature in every essential group, the plugs close. Otherwise they stay apart, and each
+essential group in which they share nothing is marked, and named in the table's order. The panel
+changes nothing, offers no remedies, and isn't printed or downloaded. If no group is essential, it
+says that there's nothing to check yet.
+
+**A question for the owner: should two products that can't talk be drawn even if one doesn't
+conform?** The ticket would draw them, but the brief says that every failing pair shown really
+conforms. So they aren't drawn until both conform, and a line says whose checklist to settle. Two that
+can talk are drawn whether they conform or not, since the brief has nothing against that.
+
+The ticket leaves these open, so they're this page's choices:
+
+- If no product can conform for a role, that line says so and points to Profile, since no ticks would
+  settle its checklist.
+- The plugs are drawn as on Profile. A group with no tick on either side has no band, long names are
+  shortened, and plugs of more than 10 rows have their marked groups at the top.
 
 ## Importing a draft
 
@@ -62,7 +83,7 @@ changed, whether the order changes, each status that changes, the verdict afterw
 ignored. A list of more than 12 starts folded, but the withdrawn decisions never do. Confirming is one
 step for Undo, and isn't possible once another tab has changed the profile.
 
-The ticket leaves these open, so they're this page's choices:
+The ticket leaves these open. They're this page's choices, which the owner has accepted:
 
 - A name that's respelled only in its case or spacing is the same feature or group, and is listed as
   renamed. A group is spelled as on its first row.
