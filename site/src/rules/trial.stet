@@ -1,0 +1,83 @@
+// Tries the sender that's ticked in the checklist against the receiver that's ticked there.
+import ./document { Document, Tick }
+import ./draft { FeatureId, GroupId }
+import ./product { conforms, is_conforming }
+import ./profile { Role }
+import ./search { Pair, both_conform }
+
+// `unsettled` has the roles whose ticks don't conform. `unshared` has the essential groups in which
+// the two have nothing in common, so it's empty if they can talk.
+pub type Trial =
+  | nothing_to_check
+  | unsettled(List<Role>)
+  | drawn(pair: Pair, unshared: List<GroupId>)
+
+spec fn is_ticked(document: Document, role: Role, id: FeatureId) -> Bool {
+  document.profile.standard.draft.features.has(id)
+    and document.ticks.has(Tick { role, feature: id })
+}
+
+// The group is essential, and none of its features is ticked for both roles.
+spec fn is_unshared(document: Document, group: GroupId) -> Bool {
+  draft = document.profile.standard.draft
+  draft.groups.get(group) is some(found)
+    and found.is_essential
+    and every id, feature in draft.features {
+      not (feature.group == group
+        and is_ticked(document, :sender, id)
+        and is_ticked(document, :receiver, id))
+    }
+}
+
+pub fn try_products(document: Document) -> Trial {
+  spec groups = document.profile.standard.draft.groups
+  claim (result is :nothing_to_check) == every _, group in groups { not group.is_essential }
+  claim if result is :drawn(pair, _) {
+    every id: FeatureId {
+      pair.sender.has(id) == is_ticked(document, :sender, id)
+        and pair.receiver.has(id) == is_ticked(document, :receiver, id)
+    }
+  }
+
+  claim if result is :drawn(_, unshared) {
+    unshared == groups.keys().filter(group => is_unshared(document, group))
+  }
+
+  // Two vendors are never told that they can talk when they can't.
+  claim if result is :drawn(pair, unshared) and unshared.is_empty() {
+    every id, group in groups {
+      if group.is_essential {
+        any shared in pair.sender {
+          document.profile.standard.draft.is_in(shared, id) and pair.receiver.has(shared)
+        }
+      }
+    }
+  }
+
+  // The brief's rule: every failing pair that's shown really conforms.
+  claim if result is :drawn(pair, unshared) and not unshared.is_empty() {
+    both_conform(document.profile, pair)
+  }
+
+  // No pair is held back but for that rule.
+  claim if result is :unsettled(roles) {
+    not roles.is_empty()
+      and (any group, _ in groups { is_unshared(document, group) })
+      and every role: Role {
+        roles.has(role) == not conforms(document.profile, role, document.ticked(role))
+      }
+  }
+
+  draft = document.profile.standard.draft
+  essential = draft.essential_groups()
+  if essential.is_empty() { return :nothing_to_check }
+  pair = Pair { sender: document.ticked(:sender), receiver: document.ticked(:receiver) }
+  unshared = essential.filter(group => not pair.meets_in(draft, group))
+  unsettled =
+    Role.all.filter(role => not is_conforming(document.profile, role, document.ticked(role)))
+  if unshared.is_empty() or unsettled.is_empty() {
+    :drawn(pair, unshared)
+  } else {
+    :unsettled(unsettled)
+  }
+}
