@@ -23,6 +23,18 @@ h2 { margin: 0; font-family: var(--font-heading); font-size: 1.25rem; }
   overflow-wrap: anywhere;
 }
 
+/* The dark panel that plugs are drawn on. */
+.worktop {
+  --bench: #161d2b;
+  --border: #ffffff24;
+  padding-block: 1.1rem;
+  border-radius: 0.8rem;
+  print-color-adjust: exact;
+  background: radial-gradient(#ffffff12 1px, transparent 1px) 0 0 / 18px 18px, var(--bench);
+  color: #e6ebf3;
+  overflow-wrap: anywhere;
+}
+
 .is-required { --ink: var(--good); }
 .is-optional { --ink: var(--muted-foreground); }
 .is-forbidden { --ink: var(--bad); }

@@ -1,14 +1,4 @@
-.bench {
-  --bench: #161d2b;
-  --border: #ffffff24;
-  padding-block: 1.1rem;
-  border-radius: 0.8rem;
-  outline: none;
-  print-color-adjust: exact;
-  background: radial-gradient(#ffffff12 1px, transparent 1px) 0 0 / 18px 18px, var(--bench);
-  color: #e6ebf3;
-  overflow-wrap: anywhere;
-}
+.bench { outline: none; }
 
 h2 { display: flex; align-items: center; gap: 0.6rem; margin: 0 1.25rem 0.4rem; color: white; font-size: 1.35rem; }
 h2 :global(svg) { flex: none; color: #ff9c92; }

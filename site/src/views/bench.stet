@@ -24,7 +24,7 @@ pub fn show_gap(group: GroupId) {
 }
 
 pub view Bench() {
-  <aside id="bench" class="bench dark" aria-label="Can they talk?" tabindex="-1">
+  <aside id="bench" class="bench worktop dark" aria-label="Can they talk?" tabindex="-1">
     if workspace.has_essentials {
       <Evidence/>
     } else {
@@ -44,7 +44,7 @@ view Evidence() {
   if @gap is some(gap) { <GapPicker current={gap.group}/> }
   if @pair is some(pair) {
     <div class="frame">
-      <Plugs draft={workspace.draft} pair={pair} description={describe(pair)}/>
+      <Plugs draft={workspace.draft} pair={pair}/>
     </div>
   }
   match workspace.verdict {
@@ -122,12 +122,4 @@ view UnbuildableFinding(role: Role) {
 
 fn listed_in(group: GroupId, product: Product) -> Text {
   listing(workspace.draft.names(workspace.draft.members(group).filter(id => product.has(id))))
-}
-
-fn describe(pair: Pair) -> Text {
-  "A sender with {contents(pair.sender)}, facing a receiver with {contents(pair.receiver)}"
-}
-
-fn contents(product: Product) -> Text {
-  listing(workspace.draft.names(workspace.draft.in_order().filter(id => product.has(id))))
 }

@@ -1,7 +1,9 @@
 // The diagram. Both plugs are drawn with their faces at x = 0, and the styles slide them apart.
 import ../rules/draft { Draft, FeatureId, GroupId }
+import ../rules/product { Product }
 import ../rules/search { Pair }
 import ../rules/wiring { Band, Contact, bands }
+import ../rules/wording { listing }
 import ./label { Label }
 import ./shapes { outline }
 
@@ -10,7 +12,7 @@ const rim = 12
 const sender_width = 215
 const receiver_width = 175
 
-pub view Plugs(draft: Draft, pair: Pair, description: Str) {
+pub view Plugs(draft: Draft, pair: Pair) {
   live wiring = bands(draft, pair)
   live height = max(@wiring.sum(band => band.contacts.size), 1) * row_pitch
   live is_apart = @wiring.any(band => band.is_broken)
@@ -20,7 +22,7 @@ pub view Plugs(draft: Draft, pair: Pair, description: Str) {
     class.apart={@is_apart}
     viewBox="-315 -40 590 {@height + 60}"
     role="img"
-    aria-label={description}
+    aria-label={describe(draft, pair)}
   >
     for band in @wiring {
       if band.is_broken { <Stripe band={band} left={-45} width={90}/> }
@@ -36,6 +38,14 @@ pub view Plugs(draft: Draft, pair: Pair, description: Str) {
       for band in @wiring { <Pins draft={draft} band={band}/> }
     </g>
   </svg>
+}
+
+fn describe(draft: Draft, pair: Pair) -> Text {
+  "A sender with {contents(draft, pair.sender)}, facing a receiver with {contents(draft, pair.receiver)}"
+}
+
+fn contents(draft: Draft, product: Product) -> Text {
+  listing(draft.names(draft.in_order().filter(id => product.has(id))))
 }
 
 // A plug's body, its ribbed boot and its cable, facing left.
