@@ -6,6 +6,7 @@ import ../rules/profile { Role }
 import ../rules/wording { listing }
 import ../workspace
 import ./report { Report }
+import ./trial_panel { TrialPanel }
 
 pub view Checklists() {
   <Report title="Checklist for implementers">
@@ -16,6 +17,7 @@ pub view Checklists() {
     <div class="roles">
       for role in Role.all { <RoleChecklist role={role}/> }
     </div>
+    <TrialPanel/>
   </Report>
 }
 
