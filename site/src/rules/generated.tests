@@ -4,6 +4,7 @@ import ./document { Document, Tick }
 import ./draft { Draft, Feature, FeatureId, Group }
 import ./profile { Decision, Profile, Role, Status }
 import ./standard { Standard }
+import ./verdict { judge }
 
 pub type FeatureCount = Int where 0 <= it <= 12
 
@@ -94,5 +95,20 @@ pub fn any_lopsided_document(size: FeatureCount) -> Document {
     document.profile.decide(Decision { role: :receiver, feature, status: :forbidden })
   }
 
+  document
+}
+
+// Ticks that are made at random seldom conform, so two times in three these are a pair that does.
+pub fn any_ticked_document(size: FeatureCount) -> Document {
+  var document = any_document(size)
+  if Sim.below(3) == 0 { return document }
+  pair = match judge(document.profile) {
+    :leaky(gaps) => sim.one_of(gaps).pair
+    :sound(example) => example
+    :unbuildable(_) => return document
+  }
+
+  document.ticks = shuffled(pair.sender.keys()).map(feature => Tick { role: :sender, feature })
+    + shuffled(pair.receiver.keys()).map(feature => Tick { role: :receiver, feature })
   document
 }

@@ -1,4 +1,5 @@
 // What implementers should be given, worked out without the code that lays it out.
+import ./document { Document, Tick }
 import ./profile { Profile, Role }
 
 pub fn keyword(profile: Profile, role: Role, id: Text) -> Text {
@@ -56,11 +57,11 @@ pub fn need_names(profile: Profile, id: Text) -> List<Text> {
 
 pub fn needs_of(profile: Profile, id: Text) -> Text { in_words(need_names(profile, id)) }
 
-fn in_words(names: [Text]) -> Text {
+pub fn in_words(names: [Text], last_word: Str = "and") -> Text {
   var text = ""
   for place, name in names {
     if place > 0 {
-      text.add(if place + 1 == names.size { " and " } else { ", " })
+      text.add(if place + 1 == names.size { " {last_word} " } else { ", " })
     }
 
     text.add(name)
@@ -77,4 +78,23 @@ pub fn model_warnings(profile: Profile) -> List<Text> {
   names = model_table(profile).filter(row => row[3..5] == ["MUST", "MUST NOT"]).map(row => row[1])
   if names.is_empty() { return [] }
   on_one_line(["Senders must have {in_words(names)}, which receivers must not have."])
+}
+
+// Returns the names of the features that are ticked for a role.
+pub fn model_ticked(document: Document, role: Role) -> List<Text> {
+  var names = List<Text>()
+  for id, feature in document.profile.standard.draft.features {
+    if document.ticks.has(Tick { role, feature: id }) { names.push(feature.name) }
+  }
+
+  names
+}
+
+// Returns the names of the essential groups that have no row of the table ticked for both roles.
+pub fn model_unshared(document: Document) -> List<Text> {
+  both = model_ticked(document, :sender).filter(name => model_ticked(document, :receiver).has(name))
+  shared = model_table(document.profile)[1..].filter(row => both.has(row[1])).map(row => row[2])
+  document.profile.standard.draft.groups.values()
+    .filter(group => group.is_essential and not shared.has(group.name))
+    .map(group => group.name)
 }

@@ -1,11 +1,16 @@
 import test_tabs { BrowserTab, css, open_tab, role, wait }
 import ../helpers { open_document }
+import ../rules/generated { FeatureCount, any_ticked_document }
+import ../rules/model { in_words, model_ticked, model_unshared, on_one_line }
 import ../samples { Starter }
 
 with test_tabs
 
 const can_talk = "These two can talk."
 const cannot_talk = "These two can’t talk: they have nothing in common in"
+
+const nothing_to_check =
+  "There’s nothing to check yet. Add an essential group under Draft standard."
 
 const tick_both =
   "Tick the sender’s and the receiver’s features above, to see whether the two can talk."
@@ -16,7 +21,7 @@ fn open_checklist() -> BrowserTab {
   tab
 }
 
-fn toggle(tab: BrowserTab, whose: Role, names: [Str]) {
+fn toggle(tab: BrowserTab, whose: Role, names: [Text]) {
   for name in names {
     tab.click(css(".role-{whose.name} input[aria-label$=' have {name}']"))
   }
@@ -143,4 +148,130 @@ test "the line doesn't ask for ticks if none would make a product conform" {
   for name in ["JSON", "CBOR"] { tab.click("{name}: forbidden for receivers") }
   tab.click(role(:tab, "Checklist"))
   expect_line(tab, "No receiver can conform to this profile as it stands. See why under Profile.")
+}
+
+fn import_sheet(tab: BrowserTab, cells: Str) {
+  tab.click(role(:tab, "Draft standard"))
+  tab.click("Import draft")
+  tab.paste("Or paste cells", cells)
+  tab.click("Preview")
+  tab.click("Confirm")
+  tab.click(role(:tab, "Checklist"))
+}
+
+fn toggle_essential(tab: BrowserTab, group: Str) {
+  tab.click(role(:tab, "Draft standard"))
+  tab.click("Edit group {group}")
+  tab.click(role(:checkbox, "Essential"))
+  tab.click("Save")
+  tab.click(role(:tab, "Checklist"))
+}
+
+fn open_with_extras() -> BrowserTab {
+  tab = open_document(Starter.blank.document())
+  import_sheet(tab, """
+    Group,Feature,Essential group
+    Encoding,JSON,yes
+    Encoding,XML,
+    Extras,Receipts,no
+    Extras,Batches,
+    """)
+  toggle(tab, :sender, ["JSON", "XML", "Receipts"])
+  toggle(tab, :receiver, ["JSON", "Batches"])
+  tab
+}
+
+test "a group is marked only once it's essential" {
+  tab = open_with_extras()
+  expect_closed(tab)
+  expect tab.texts(css(".trial .band")) == ["Encoding", "Extras"]
+  toggle_essential(tab, "Extras")
+  expect_apart(tab, ["Extras"])
+}
+
+test "the panel follows a deleted feature, another tab's tick, and the last essential group" {
+  tab = open_with_extras()
+  toggle_essential(tab, "Extras")
+  tab.click(role(:tab, "Draft standard"))
+  tab.click("Edit XML")
+  tab.click("Delete")
+  tab.click(role(:tab, "Checklist"))
+  expect pins(tab) == ["JSON", "Receipts"]
+  expect_apart(tab, ["Extras"])
+
+  toggle(open_checklist(), :sender, ["Batches"])
+  wait(1s)
+  expect_closed(tab)
+  for group in ["Encoding", "Extras"] { toggle_essential(tab, group) }
+  expect_line(tab, nothing_to_check)
+}
+
+test "an open panel follows another tab's changes to the draft, even to its order alone" {
+  tab = open_with_extras()
+  toggle_essential(tab, "Extras")
+  toggle(tab, :sender, ["JSON"])
+  expect_apart(tab, ["Encoding", "Extras"])
+  other = open_tab("/")
+  import_sheet(other, "Group,Feature\nExtras,Receipts\n,Batches\nEncoding,JSON\n,XML")
+  wait(1s)
+  expect_apart(tab, ["Extras", "Encoding"])
+  expect pins(tab) == ["Receipts", "XML"]
+
+  import_sheet(other, "Group,Feature,Was\nSyntax,JSON,\n,EXI,XML")
+  wait(1s)
+  expect_apart(tab, ["Syntax"])
+  expect pins(tab) == ["EXI"] and sockets(tab) == ["JSON"]
+}
+
+const twelve: List<Text> = [
+  "JSON", "CBOR", "MessagePack", "Protocol Buffers", "Avro", "Thrift",
+  "FlatBuffers", "XML", "ASN.1 DER", "EDIFACT", "Amazon Ion", "Fixed-width text",
+]
+
+test "a full group's names can all be read on a phone" {
+  tab = open_document(Starter.blank.document())
+  import_sheet(tab, "Group,Feature\nEncoding,{twelve.join("\n,")}")
+  tab.resize(each(390, 360), 800)
+  toggle(tab, :sender, twelve[..6])
+  toggle(tab, :receiver, twelve[6..])
+  expect_apart(tab, ["Encoding"])
+  expect pins(tab) + sockets(tab) == twelve
+  expect not tab.overflows_horizontally(css("html"))
+
+  panel = tab.bounding_box(css(".trial"))
+  labels = tab.bounding_boxes(css(".trial :is(.name, .band)"))
+  expect labels.size == 13
+  for place, label in labels {
+    expect panel.x <= label.x and label.x + label.width <= panel.x + panel.width
+    expect panel.y <= label.y and label.y + label.height <= panel.y + panel.height
+    expect label.height >= 10.0 and not labels[..place].any(other => other.overlaps(label))
+  }
+}
+
+test "any ticks are drawn and judged as a plain model says, and change nothing" (
+  size: FeatureCount,
+) {
+  set_time_limit(120s)
+  document = any_ticked_document(size)
+  draft = document.profile.standard.draft
+  tab = open_document(document)
+  before = tab.stored(:local, "document")
+  tab.click(role(:tab, "Checklist"))
+  expect tab.stored(:local, "document") == before and tab.is_disabled("Undo")
+  if not draft.groups.any((_, group) => group.is_essential) {
+    return expect_line(tab, nothing_to_check)
+  }
+
+  unshared = model_unshared(document)
+  if not unshared.is_empty() and tab.texts(css(".checklist .badge")) != ["Conforms", "Conforms"] {
+    expect tab.count(css(".plugs")) == 0 and not tab.has_text(css(".trial p"), "These two")
+    return
+  }
+
+  expect pins(tab).sorted() == on_one_line(model_ticked(document, :sender)).sorted()
+  expect sockets(tab).sorted() == on_one_line(model_ticked(document, :receiver)).sorted()
+  if unshared.is_empty() { return expect_closed(tab) }
+  expect tab.texts(css(".trial p"))
+    == on_one_line(["{cannot_talk} {in_words(unshared, last_word: "or")}."])
+  expect tab.texts(css(".trial .apart .band.broken")) == on_one_line(unshared)
 }
