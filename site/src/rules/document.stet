@@ -30,6 +30,11 @@ pub fn Document.naming_problem(self) -> Text? {
 
 // A tick on a feature that isn't in the draft has no box to clear it by, so it doesn't count.
 pub fn Document.ticked(self, role: Role) -> Product {
+  claim every id: FeatureId {
+    result.has(id)
+      == (@profile.standard.draft.features.has(id) and @ticks.has(Tick { role, feature: id }))
+  }
+
   features = @profile.standard.draft.features
   Set.of(
     @ticks

@@ -69,10 +69,16 @@ pub fn try_products(document: Document) -> Trial {
   }
 
   draft = document.profile.standard.draft
-  essential = draft.essential_groups()
-  if essential.is_empty() { return :nothing_to_check }
+  if draft.essential_groups().is_empty() { return :nothing_to_check }
   pair = Pair { sender: document.ticked(:sender), receiver: document.ticked(:receiver) }
-  unshared = essential.filter(group => not pair.meets_in(draft, group))
+  unshared =
+    draft.groups.keys().filter(id => draft.groups[id].is_essential and not pair.meets_in(draft, id))
+  proof filter_same(
+    draft.groups.keys(),
+    id => draft.groups[id].is_essential and not pair.meets_in(draft, id),
+    group => is_unshared(document, group),
+  )
+
   unsettled =
     Role.all.filter(role => not is_conforming(document.profile, role, document.ticked(role)))
   if unshared.is_empty() or unsettled.is_empty() {
