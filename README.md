@@ -160,6 +160,9 @@ panics, and only the verdict is proved to come to an end.
 | Each feature appears exactly once per role in the checklist, with its status. | checklist.stet | Its clauses, ticks, hints and counts, and the Markdown download |
 | Each feature has exactly one row in the requirements table, with its name, its group and both statuses. Once any feature has a clause, each row has its feature's own. | requirements.stet | The page's own numbers, its needs, and the downloads, with the CSV's last column |
 | A set of features is called conforming just when it meets the definition above. | product.stet | Which features the checklist counts as ticked |
+| The two products that are tried have just the draft's features that are ticked for each role. The groups found for them are just the essential ones in which they share nothing, in the table's order. So if there are none, they share a feature in every essential group. | trial.stet | The panel's sentence, and that it keeps up with the ticks, the draft, Undo and other tabs |
+| If those two can't talk, they're given to be drawn only when both conform. No other pair is held back, unless no group is essential. | trial.stet | The line that takes their place |
+| A plug is laid out with each of the draft's features that its product has, in its group's band, and none that the product lacks. A band is marked just when its group is essential and the two share nothing in it. | wiring.stet | That no feature is there twice, the order, the labels, and drawing it, open or closed |
 | An import makes up no decision. It withdraws one just when its feature has gone, or it can't stand with a newer one that's kept. The titles and ticks stay, and a new feature has no tick. | revision.stet | Reading the sheet, which open feature each row is, and that the new draft is what the sheet says |
 | For the preview, each decision that's withdrawn is found, with a true reason. So is each group and feature that's added, removed or changed, and each remaining feature whose status changes, once and with no others. | revision.stet | The wording, the befores and afters, whether the order changes, the verdict that's shown and the ignored columns |
 
@@ -189,6 +192,10 @@ generated drafts of up to 12 features, with awkward names and ids, read back the
 the needs, the table, the checklists, both downloads and a saved file. The search is also compared
 with trying every pair of products, on drafts of six features.
 
+That **These two products** changes nothing, adds no step to Undo, and isn't printed or downloaded is
+only tested. On generated drafts and ticks, its plugs, marks and sentence are compared with a plain
+model.
+
 That importing a download changes nothing is only tested too, on generated names, clauses and notes
 full of quotes, semicolons, formulas and line breaks. Generated sheets are imported and compared with
 a plain model, and with making just the changes that their preview lists, and the result is saved and
@@ -212,6 +219,9 @@ harder one.
 
 An import's preview runs that search once. Timed in the same way, it took at most 0.3 s for 240 rows,
 with no needs or with chains of them, and 0.6 s for 1,200 rows with no needs.
+
+Trying two products needs no search. With every feature ticked for both roles and drawn, a tick took
+about 25 ms for 240 features, and 0.1 s for 1,200. Opening Checklist took 0.3 s and 1.5 s.
 
 ## The code
 
