@@ -137,47 +137,53 @@ The brief leaves these open. They're this page's choices, which the owner has ac
 
 ## The rules that it keeps
 
-These are **proved** for every draft and every series of decisions. The proofs are about the answers
-that the functions in site/src/rules give, and not about what's drawn. None says that a call never
-panics, and only the verdict is proved to come to an end.
+These are **proved** for every draft and every series of decisions. The proofs cover the answers that
+are worked out in site/src/rules. The way there and back is **only tested**, for every rule: that a
+button, box or form passes on what you entered, and that the answer is worded, drawn, printed and
+downloaded as it should be. No proof rules out a panic, and only the search for the verdict is proved
+to finish.
 
-| Proved | Where | Only tested |
+| Proved | Where | Also only tested |
 |-|-|-|
-| Requiring a feature requires everything it depends on. Forbidding one forbids all that depends on it. Nothing else is required or forbidden. | profile.stet | The buttons, and the reasons under them |
+| Requiring a feature requires everything it depends on. Forbidding one forbids all that depends on it. Nothing else is required or forbidden. | profile.stet | The reasons under the buttons |
 | Nothing is both required and forbidden for a role. | profile.stet | |
 | A feature gets the status that you choose. That withdraws just the decisions that can't stand with it, and none about the other role. | profile.stet | The notice of what else changed |
-| The page has a question to ask just when a decision about another feature would be withdrawn. | ripple.stet | Its wording |
-| A change to the draft withdraws a decision just when its feature has gone, or it can't stand with a newer one that's kept. Only a new dependency can cause such a clash, and there's always a notice of it. The rest stay, in order. | profile.stet, ripple.stet | The notice's wording, and that it's shown |
+| Choosing a status calls for a question just when it would withdraw a decision about another feature. | ripple.stet | |
+| A change to the draft withdraws a decision just when its feature has gone, or a new dependency sets it against a newer one that's kept. Such a clash always has a notice. The other decisions stay, in order. | profile.stet, ripple.stet | |
 | A file's decisions are accepted just when they name listed features and don't contradict each other. No requirement or ban is then lost or made up. | profile.stet | Refusing a damaged file, or an unknown key |
 | A saved profile reads back with the same groups, features and decisions, in the same order. | profile.stet | Its titles and ticks, that its names and keys pass the checks for a file, and the browser's own parser, storage and files |
-| No edit gives a draft a blank or repeated name, if it had none. The check for a file finds a fault just when there is one. | draft.stet, document.stet | Which names count as blank or the same, and that opening a file runs the check |
-| Saving or moving a feature changes no other feature, and no group. | draft.stet | That a valid edit is accepted, what the form hands it, the order that it leaves, and deleting |
-| Every failing pair that's found conforms, and shares nothing in its group. It's still so once it's trimmed for drawing. | verdict.stet, search.stet | The plugs, and the sentence under them |
+| No edit gives a draft a blank or repeated name, if it had none. The check of a file's names fails just when one is blank or repeated, or a title is blank. | draft.stet, document.stet | Which names count as blank or the same, and that opening a file runs the check |
+| Saving or moving a feature edits no other feature, and no group. A new need can still change their statuses. | draft.stet | That a valid edit is accepted, the order that it leaves, and deleting |
+| Every failing pair that's found conforms, and shares nothing in its group. That holds after its spare features are taken off for drawing. | verdict.stet, search.stet | |
 | No gap is missed. A profile that nothing can conform to is reported as that, and never as safe. | verdict.stet | How long the search takes |
 | Each one-sided feature is found once, and no other. There's a warning just when there's such a feature. | one_sided.stet | That it names those features, in order, that it's beside each verdict, and the verdict's color |
 | A remedy closes its gap, opens no other, withdraws none of your decisions, and leaves a product that can conform for each role. A gap has one just when some feature of its group is forbidden to neither side. | remedies.stet | That it does what its button says, and their order |
-| The needs to show for a feature are those that it lists, each once, and never itself. | draft.stet | Their order, and that each screen and download uses them |
-| Each feature appears exactly once per role in the checklist, with its status. | checklist.stet | Its clauses, ticks, hints and counts, and the Markdown download |
-| Each feature has exactly one row in the requirements table, with its name, its group and both statuses. Once any feature has a clause, each row has its feature's own. | requirements.stet | The page's own numbers, its needs, and the downloads, with the CSV's last column |
-| A set of features is called conforming just when it meets the definition above. | product.stet | Which features the checklist counts as ticked |
-| The two products that are tried have just the draft's features that are ticked for each role. The groups found for them are just the essential ones in which they share nothing, in the table's order. So if there are none, they share a feature in every essential group. | trial.stet | The panel's sentence, and that it keeps up with the ticks, the draft, Undo and other tabs |
-| If those two can't talk, they're given to be drawn only when both conform. No other pair is held back, unless no group is essential. | trial.stet | The line that takes their place |
-| A plug is laid out with each of the draft's features that its product has, in its group's band, and none that the product lacks. A band is marked just when its group is essential and the two share nothing in it. | wiring.stet | That no feature is there twice, the order, the labels, and drawing it, open or closed |
-| An import makes up no decision. It withdraws one just when its feature has gone, or it can't stand with a newer one that's kept. The titles and ticks stay, and a new feature has no tick. | revision.stet | Reading the sheet, which open feature each row is, and that the new draft is what the sheet says |
-| For the preview, each decision that's withdrawn is found, with a true reason. So is each group and feature that's added, removed or changed, and each remaining feature whose status changes, once and with no others. | revision.stet | The wording, the befores and afters, whether the order changes, the verdict that's shown and the ignored columns |
+| A feature's needs are listed once each, and never include the feature itself. | draft.stet | Their order, and that each screen and download uses that list |
+| Each feature appears exactly once per role in the checklist, with its status. | checklist.stet | Its clauses, hints and counts |
+| Each feature has exactly one row in the requirements table, with its name, its group and both statuses. Once any feature has a clause, each row has its feature's own. | requirements.stet | The page's own numbers, the Needs column and the CSV's last column |
+| A ticked product is called conforming just when it meets the definition above. | product.stet, document.stet | |
+| **These two products** tries just the features that are ticked for each role. It finds that they can talk only if they share a feature in every essential group, which doesn't mean that they conform. When they can't, it finds just the essential groups in which they share nothing, in the table's order. | trial.stet | That it keeps up with the ticks, the draft, Undo and other tabs |
+| Two ticked products get plugs if they can talk, or if both conform, and not otherwise. There are no plugs while no group is essential. | trial.stet | The line that takes their place |
+| A plug has every feature of its product, under that feature's group, and no other. A group on the plugs is marked just when it's essential and the two share nothing in it. | wiring.stet | That no feature is there twice, the order, the labels, and whether the plugs close |
+| An import makes up no decision. It withdraws one just when its feature has gone, or it can't stand with a newer one that's kept. The titles and ticks stay, and a new feature has no tick. | revision.stet | Reading the sheet, and that the new draft is what it says. Matching its rows to the open features, which settles whether a feature has gone and whose decisions and ticks it keeps |
+| The preview finds each decision that would be withdrawn, with a true reason. It finds each group and feature that's added, removed or changed, and each remaining feature whose status changes. Each is found once, and nothing else is. | revision.stet | The befores and afters, whether the order changes, the verdict that's shown and the ignored columns |
 
 An import's result is a profile like any other, so the rules above hold after it too.
 
-The claims in app.stet and workspace.stet are about the page itself, and rest on Stet's experimental model of a page.
+A little is also proved about the page itself, in app.stet and workspace.stet. It rests on Stet's
+experimental model of a page.
 
-- When there's a question to ask, `workspace.decide` isn't called without a yes. Nothing else
-  commits a change but a remedy's button, an edit to the draft, the titles or the ticks, an import,
-  and New or Open. So a status button can't make its decision in some other way. That each button
-  proposes the decision on its label is only tested.
-- Only the preview calls `workspace.revise`. That commits nothing but the revision's own document, and
-  only while the one that it was made from is still open.
-- Every yes-or-no question is asked by `workspace.confirm`. That it ignores a yes once another tab
-  has changed the profile is only tested.
+- When choosing a status calls for a question, the decision isn't made without a yes.
+- A change is made only by choosing a status, by a remedy, by editing the draft, the titles or the
+  ticks, by an import, or by New or Open.
+- An import is made only from its preview. It puts in place just what was previewed, and only if the
+  profile is still the same.
+- All yes-or-no questions go through one function, `workspace.confirm`. That it ignores a yes once
+  another tab has changed the profile is only tested.
+
+The first three cover only the changes that go through `workspace.commit`. Undo and Redo save the
+profile without it, and no claim stops other code in workspace.stet from doing so too. The comparison
+that tells whether the profile is still the same is only tested.
 
 These are **checked at run time**:
 
