@@ -96,3 +96,93 @@ README.md names each of these, but they could hurt someone.
 - Searching and sorting the table, and printing all 240 rows of a long one.
 - Size: with 240 features, no step took over 0.7 s, whichever of four patterns of needs they had. With
   1,200 in essential groups, opening Profile took up to 10 s and a status click 3 to 7 s.
+
+## 2027-01-08, a second review, of 47ed100
+
+This looked where the one above didn't. The code hasn't changed since, so those four bugs stand. Three
+more were seen in the built site, in Chromium. All are in how long names are shown, and none is in a
+proved rule.
+
+### Bugs, worst first
+
+**1. The printed requirements table loses its Needs column when a name is long.**
+
+- Input: import this into a blank draft. Forbid the first feature for both roles, open Requirements,
+  and print it to a PDF, upright on A4 or Letter.
+
+      Group,Feature,Needs
+      Ciphers,TLS_ECDHE_ECDSA_WITH_AES_128_GCM_SHA256,
+      Ciphers,ChaCha20,
+      Transport,HTTPS,TLS_ECDHE_ECDSA_WITH_AES_128_GCM_SHA256
+      Transport,MQTT,ChaCha20
+
+- Right: all six columns, as on the screen. The printout itself says that a conforming product has
+  "all that its features need", and that column is where it lists them.
+- Seen: the type shrinks, and the table is cut off in the Receiver column. Needs is gone from every
+  row, heading and all, so nothing says that MQTT needs ChaCha20, or that a column is missing.
+- Names such as `urn:oasis:names:tc:SAML:2.0:profiles:SSO:browser` do the same. Bug 4 above is about
+  the checklist, and this is the table.
+
+**2. The notice of withdrawn decisions can't be closed by the mouse when it has a long name.**
+
+- Input: import this into a blank draft. For senders, forbid the first feature and require HTTPS. Then
+  choose Edit HTTPS, add the first feature under Needs, and save.
+
+      Group,Feature
+      Ciphers,TLS_ECDHE_ECDSA_WITH_AES_128_GCM_SHA256
+      Transport,HTTPS
+
+- Right: a notice that can be read and closed. It's the only word that a decision has gone, and it
+  stays until it's closed.
+- Seen: the name runs off the window, and pushes the × out with it, to 1,419 in a window 1,400 wide
+  and to 409 in one 390 wide. Scrolling sideways doesn't reach it, and Escape doesn't close it. It
+  stays over the page, and after Undo still says that the decision was withdrawn.
+
+**3. On the screen, the requirements table cuts a group's name at about 16 letters.**
+
+- Input: import this, and open Requirements in a window 1,400 or 1,920 wide.
+
+      Group,Feature
+      Authentication of devices,Certificates
+      Authentication of users,Passwords
+
+- Right: each row's group can be read, as it can in print and on a phone. A product needs something
+  from each essential group, so it matters which one a feature is in.
+- Seen: both rows say "Authentication o…", though the other columns have room to spare. Pointing at
+  the cell shows no more, and the column can't be widened.
+
+### For the owner to decide
+
+None of these breaks a rule in README.md, but they could hurt someone.
+
+- **Editing the draft changes other features' statuses without a word.** In the cold chain sample,
+  delete XML, and EXI goes from MUST NOT to MAY for both roles. The page says only "Deleted XML."
+  Deleting MQTT takes TLS 1.3 from MUST to MAY for receivers. Have JSON need XML, and JSON becomes
+  MUST NOT with no notice at all. A status button and an import both list such changes.
+- **Importing the same sheet twice can withdraw a decision.** Forbid a feature named TLS, and import
+  a sheet with "TLS 1.0", whose Was is TLS, and a new "TLS". The first time is right. The second
+  time, the preview offers to remove TLS 1.0, withdraw its ban, and rename the new TLS to TLS 1.0.
+- **A printed checklist names the roles only on its first page.** The cold chain sample's second page
+  has two columns with no headings, and Live alarms is MAY in one and MUST in the other.
+- **Under Needs, Enter takes the first match, and not the exact one.** If DTLS is listed before TLS,
+  typing TLS and Enter adds DTLS. The form does show which it took.
+
+### What else was tried, and held
+
+- The proved rules for remedies and imports, on the page: 70 random drafts of up to 8 features, with
+  213 remedies and 70 imports that rename, move, remove and add needs. The decisions, each remedy's
+  words, the preview's counts of withdrawn decisions and changed statuses, and Undo all agreed with a
+  separate model. So did the statuses in both downloads, for 24 of those drafts.
+- The table's Group filter, with `,`, `:`, `|` and `%` in the names, and its Sender filter. Sorting
+  clauses such as 5.2 and 5.10, and scrolling through 240 rows, on a phone too.
+- PDFs of the checklist in dark mode, and of a table of 1,200 rows. Printing a table that's scrolled
+  down leaves a blank stretch of up to 10 rows in it, but loses none.
+- A tab that was frozen, or brought back by Back, while another changed the profile. If two tabs click
+  at the same instant, one click is lost, and both then show the same profile.
+- Moving a feature by keyboard into a full group, or while Undo or another tab takes away the feature
+  or a group. Nothing panics, though the feature may land in the group that took the deleted one's
+  place.
+- Double clicks on Go ahead and Cancel, Ctrl+Z under an open question, and opening one file twice.
+- Files with a repeated key, a null, a wrong type, two profiles or 100,000 open brackets, which are
+  all refused. Blocked storage, which the page warns of, and a site that's served without HTTPS.
+- Size, with many decisions: a status click took about 0.5 s for 240 features, and 2.7 s for 480.
