@@ -10,6 +10,7 @@ fn problems(text: Str) -> List<Text> {
 }
 
 fn names(sheet: Sheet) -> List<Text> { sheet.features.map(feature => feature.name) }
+fn notes(sheet: Sheet) -> List<Text> { sheet.features.filter_map(feature => feature.note) }
 
 test "headings come in any order and case, an empty group goes on, and needs look ahead" {
   sheet = read_sheet("""
@@ -107,6 +108,36 @@ test "broken quoting is refused at its row" {
   )
   expect problems("Group,Feature\nG,\"x\ny\"\n\nG,".replace(",", separator) + broken)
     == ["4: The quoting is broken: {why}."]
+}
+
+fn pasted(rows: [(Str, Str)]) -> Sheet {
+  lines = rows.map(((name, note)) => "Encoding\t{name}\t{note}")
+  read_sheet("Group\tFeature\tNote\n{lines.join("\n")}")
+}
+
+test "pasted ditto marks and quoted words are just text" {
+  json = ("JSON", `"Shall" in the draft`)
+  xml = ("XML", `"`)
+  exi = ("EXI", `"`)
+  rows: List<(Str, Str)> = each([xml, exi], [json, xml], [json, xml, exi])
+  expect names(pasted(rows)) == rows.map(row => Text(row.0))
+  expect notes(pasted(rows)) == rows.map(row => Text(row.1))
+}
+
+test "a pasted cell that's quoted from end to end loses its quotes" {
+  sheet =
+    pasted([("JSON", `"Legacy"`), ("XML", "\"Keep for 7\n14 \"\"days\"\"\""), ("EXI", `5" pipe`)])
+  expect names(sheet) == ["JSON", "XML", "EXI"]
+  expect notes(sheet) == ["Legacy", "Keep for 7\n14 \"days\"", `5" pipe`]
+}
+
+test "between commas, a stray quote is still refused, even among the headings" {
+  after_quote = "The quoting is broken: there's text after a cell's closing quote."
+  expect problems("Group,Feature,Note\nEncoding,JSON,\"Shall\" in the draft")
+    == ["2: {after_quote}"]
+  expect problems("\"Group\" name,Feature\nEncoding,JSON") == ["1: {after_quote}"]
+  expect problems("\"Group,Feature\nEncoding,JSON")
+    == ["1: The quoting is broken: a quote isn't closed."]
 }
 
 test "a download reads back with its groups and features, and has no formula" (size: FeatureCount) {
