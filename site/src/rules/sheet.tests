@@ -131,6 +131,38 @@ test "a pasted cell that's quoted from end to end loses its quotes" {
   expect notes(sheet) == ["Legacy", "Keep for 7\n14 \"days\"", `5" pipe`]
 }
 
+table Piece  | spelled: Str {
+  quote      | "\""
+  word       | "a"
+  space      | " "
+  comma      | ","
+  line_break | "\n"
+}
+
+fn joined(pieces: [Piece]) -> Text { pieces.map(piece => Text(piece.spelled)).join("") }
+
+// A spreadsheet leaves a cell bare, whatever quotes it has, unless it would be taken for another.
+fn copied(cell: Str) -> Text {
+  is_wrapped = cell.size > 1 and cell.starts_with("\"") and cell.ends_with("\"")
+  if is_wrapped or cell.has('\n') { "\"{cell.replace("\"", "\"\"")}\"" } else { cell }
+}
+
+test "any cells that are copied from a spreadsheet are each read into their own row and column" (
+  rows: List<(List<Piece>, List<Piece>)>,
+) {
+  ending = each("\n", "\r\n", "\r")
+  cells = rows.map(((clause, note)) => (joined(clause), joined(note)))
+  var text = "Group\tFeature\tClause\tNote"
+  for at, (clause, note) in cells {
+    text.add("{ending}G{at}\tF{at}\t{copied(clause)}\t{copied(note)}")
+  }
+
+  sheet = read_sheet(text + each("", ending))
+  expect names(sheet) == List.filled_by(rows.size, at => "F{at}")
+  expect sheet.features.filter_map(it => it.clause) == cells.map(cell => Text(cell.0.trim()))
+  expect notes(sheet) == cells.map(cell => Text(cell.1.trim()))
+}
+
 test "between commas, a stray quote is still refused, even among the headings" {
   after_quote = "The quoting is broken: there's text after a cell's closing quote."
   expect problems("Group,Feature,Note\nEncoding,JSON,\"Shall\" in the draft")
