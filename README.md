@@ -72,6 +72,19 @@ other column is ignored. Cells are trimmed, and blank rows are skipped.
 **Under Needs, write a semicolon within a name twice:** `TLS; Débit;; net` is two needs, TLS and
 `Débit; net`.
 
+**Between tabs, a cell is quoted only if it begins with a quote, its closing quote ends the cell, and
+there's no tab between the two.** In any other cell, quotes are just quotes, as in a ditto mark or
+`"Shall" in the draft`. That leaves these limits, which a sheet with commas doesn't have:
+
+- A cell can't hold a tab. It's split there, and the cells after it move one column along.
+- A cell that really begins and ends with a quote, such as `"Legacy"`, loses them. To keep them, write
+  `"""Legacy"""`. A ditto mark that's typed as `""` is an empty cell.
+- A quote that opens a row's last cell can still be closed by one that ends a later row's first cell,
+  if no tab comes between. The rows are then read as one, and the preview's only sign may be an ignored
+  column. So don't put ditto marks in the first column.
+- Quoting that's really broken isn't reported, and nor is a space outside the quotes. The quotes stay
+  in the text, and a line break between them starts a new row.
+
 A row is the open feature that its Was names. Failing that, it's the one with its own name, unless
 another row's Was took that one. It keeps its decisions and ticks, even in another group. Any other
 row is new, and has none. Groups match by name. What the sheet lacks is removed, and the titles stay.
@@ -93,8 +106,7 @@ The ticket leaves these open. They're this page's choices, which the owner has a
 - A need that's listed twice counts once, and a feature's own name under Needs is dropped.
 - An ignored column may have a repeated heading, or none. The Was, Clause and Note of a row with no
   Feature aren't read.
-- Broken quoting is reported alone, since the rows after it can't be read. Between tabs, a quote
-  inside a cell is just a quote, which is how a spreadsheet copies one.
+- Broken quoting between commas is reported alone, since the rows after it can't be read.
 - The download puts a `'` before a cell that a spreadsheet would run, such as `=1+1`. Importing takes
   off a `'` before a formula or a number.
 - Clauses are downloaded as typed. Have your spreadsheet read that column as text, or it may turn
@@ -205,7 +217,7 @@ model.
 That importing a download changes nothing is only tested too, on generated names, clauses and notes
 full of quotes, semicolons, formulas and line breaks. Generated sheets are imported and compared with
 a plain model, and with making just the changes that their preview lists, and the result is saved and
-opened again.
+opened again. The rule for quotes between tabs is only tested, on generated cells full of them.
 
 ## How long it takes
 

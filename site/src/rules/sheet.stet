@@ -74,10 +74,13 @@ pub fn read_sheet(text: Str) -> Sheet fails Faulty {
   Sheet { groups, features, ignored: ignored_columns(top, grid.rows) }
 }
 
-// The right separator is the one that finds the headings, whatever the cells below are full of.
+// The right separator is the one that finds the headings, whatever the cells below are full of. A
+// heading that still begins with a quote doesn't count for it, or a sheet whose quoting is broken
+// between commas would pass for one long cell between tabs.
 fn fit(grid: Grid) -> (Int, Int) {
   top = grid.rows.first() else return (0, 0)
-  (top.cells.count(cell => heading_of(cell) is not none), top.cells.size)
+  known = top.cells.count(cell => heading_of(cell) is not none)
+  (known, top.cells.count(cell => not cell.starts_with("\"")))
 }
 
 fn heading_of(cell: Str) -> Heading? {

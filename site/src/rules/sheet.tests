@@ -36,7 +36,7 @@ test "the separator is the one between the headings" {
   (text, name) = each(
     ("Group\tFeature\nG\ta, b, c; d\n", "a, b, c; d"),
     ("Group\tFeature\r\nG\t5\" pipe", "5\" pipe"),
-    ("\"Group\"\t\"Feature\"\nG\t\"a\tb\"", "a\tb"),
+    ("\"Group\"\t\"Feature\"\nG\t\"a, b\"", "a, b"),
     ("\u{feff}\"Group\",\tFeature\nG,a\tb\tc", "a\tb\tc"),
     ("\n,,\nGroup,Feature\nG, \"a,b\" ", "a,b"),
     ("Group,Feature\rG,'=1+1\r", "=1+1"),
@@ -99,15 +99,35 @@ test "a group's 13th feature is refused, wherever its rows are" {
 }
 
 test "broken quoting is refused at its row" {
-  (separator, broken, why) = each(
-    (",", "\"A\nG,B", "a quote isn't closed"),
-    ("\t", "\"A\nG\tB", "a quote isn't closed"),
-    (",", "\"A\"B", "there's text after a cell's closing quote"),
-    ("\t", "\"A\"B", "there's text after a cell's closing quote"),
-    (",", "A\"B", "an unquoted cell contains a quote"),
+  (broken, why) = each(
+    ("\"A\nG,B", "a quote isn't closed"),
+    ("\"A\"B", "there's text after a cell's closing quote"),
+    ("A\"B", "an unquoted cell contains a quote"),
   )
-  expect problems("Group,Feature\nG,\"x\ny\"\n\nG,".replace(",", separator) + broken)
-    == ["4: The quoting is broken: {why}."]
+  expect problems("Group,Feature\nG,\"x\ny\"\n\nG,{broken}") == ["4: The quoting is broken: {why}."]
+}
+
+test "between tabs, a cell that isn't quoted from end to end keeps its quotes, and ends at a tab" {
+  (cells, features): (Str, List<Text>) = each(
+    ("\"A\nG\tB", ["\"A", "B"]),
+    (`"A"B`, [`"A"B`]),
+    (`"A" or "B"`, [`"A" or "B"`]),
+    (` "A"`, [`"A"`]),
+    (`"A" `, [`"A"`]),
+    ("\"a\tb\"", ["\"a"]),
+  )
+  expect names(read_sheet("Group\tFeature\nG\t{cells}")) == features
+}
+
+test "between tabs, a line break in a quoted cell isn't counted as a row" {
+  expect problems("Group\tFeature\nG\t\"x\ny\"\n\nG\t\"\nG\t\"")
+    == ["5: It repeats “\"” under Feature, from row 4."]
+}
+
+// README.md gives this as a limit of the rule.
+test "two ditto marks with only a line break between them are one cell, and the preview has a sign" {
+  sheet = read_sheet("Group\tFeature\tNote\nEncoding\tXML\t\"\n\"\tEXI")
+  expect names(sheet) == ["XML"] and sheet.ignored == ["column 4, which has no heading"]
 }
 
 fn pasted(rows: [(Str, Str)]) -> Sheet {
