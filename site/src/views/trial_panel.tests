@@ -7,6 +7,7 @@ import ../samples { Starter }
 with test_tabs
 
 const can_talk = "These two can talk."
+const share_but = "These two share a feature in every essential group, but"
 const cannot_talk = "These two can’t talk: they have nothing in common in"
 
 const nothing_to_check =
@@ -34,8 +35,9 @@ fn expect_line(tab: BrowserTab, line: Text) {
   expect tab.texts(css(".trial p")) == [line] and tab.count(css(".plugs")) == 0
 }
 
-fn expect_closed(tab: BrowserTab) {
-  expect tab.texts(css(".trial p")) == [can_talk]
+fn expect_closed(tab: BrowserTab, line: Str = can_talk) {
+  expect tab.texts(css(".trial p")) == [Text(line)]
+  expect tab.is_visible(css(".trial .good")) == (line == can_talk)
   expect tab.count(css(".trial .plugs")) == 1 and tab.count(css(".apart, .broken, .misfit")) == 0
 }
 
@@ -141,6 +143,23 @@ test "two that can't talk are drawn only while both conform, and the line says w
   expect_line(tab, "Settle the receiver’s {reason}")
   close_cold_chain_pair(tab)
   expect_closed(tab)
+}
+
+test "two that share a feature in every essential group can talk only if both conform" {
+  tab = open_checklist()
+  for whose in Role.all {
+    toggle(tab, whose, ["JSON", "MQTT", "TLS 1.3", "Certificates"])
+    toggle(tab, whose, ["Unix time", "Batches", "Offline backlog"])
+  }
+
+  expect_closed(tab, line: "{share_but} the receiver doesn’t conform.")
+  toggle(tab, :receiver, ["Live alarms"])
+  expect_closed(tab)
+  toggle(tab, :sender, ["XML"])
+  expect_closed(tab, line: "{share_but} the sender doesn’t conform.")
+  toggle(tab, :receiver, ["XML"])
+  for whose in Role.all { toggle(tab, whose, ["JSON"]) }
+  expect_closed(tab, line: "{share_but} neither conforms.")
 }
 
 test "the line doesn't ask for ticks if none would make a product conform" {
