@@ -34,8 +34,8 @@ pub fn read_grid(text: Str, separator: csv.Separator) -> Grid {
   }
 }
 
-// A spreadsheet copies a cell such as `5" pipe`, or a ditto mark, just as it is. Once such cells are
-// quoted as they would be in a file, the reader can't take their quotes for anything else.
+// A spreadsheet copies a cell such as `5" pipe`, or a ditto mark, just as it is. Once such cells
+// are quoted as they would be in a file, the reader can't take their quotes for anything else.
 fn with_bare_quotes_escaped(text: Str) -> Text {
   var escaped = "", rest = text
   loop {

@@ -54,10 +54,9 @@ pub fn try_products(document: Document) -> Trial {
     }
   }
 
-  // The brief's rule: every failing pair that's shown really conforms.
-  claim if result is :drawn(pair, unshared) and not unshared.is_empty() {
-    both_conform(document.profile, pair)
-  }
+  // Either answer is given only of products that conform: a pass never rests on a forbidden
+  // feature, and every failing pair that's shown really conforms, as the brief asks.
+  claim if result is :drawn(pair, _) { both_conform(document.profile, pair) }
 
   // No pair is held back but for that rule.
   claim if result is :unsettled(roles) {
