@@ -35,17 +35,17 @@ storage key `document.unread`, which only the browser's developer tools can reac
 ## Trying two products
 
 **These two products** draws the ticked sender and receiver as plugs, with every ticked feature. If
-they share a feature in every essential group, the plugs close. Otherwise they stay apart, and each
-essential group in which they share nothing is marked, and named in the table's order. The panel
-changes nothing, offers no remedies, and isn't printed or downloaded. If no group is essential, it
-says that there's nothing to check yet.
+they share a feature in every essential group, the plugs close. It says "These two can talk." only if
+both conform as well, and otherwise says which doesn't.
 
-**A question for the owner: should two products that can't talk be drawn even if one doesn't
-conform?** The ticket would draw them, but the brief says that every failing pair shown really
-conforms. So they aren't drawn until both conform, and a line says whose checklist to settle. Two that
-can talk are drawn whether they conform or not, since the brief has nothing against that.
+If they share nothing in some essential group, the plugs stay apart, and each such group is marked,
+and named in the table's order. The brief says that every failing pair shown really conforms, so those
+plugs aren't drawn until both do, and a line says whose checklist to settle.
 
-The ticket leaves these open, so they're this page's choices:
+The panel changes nothing, offers no remedies, and isn't printed or downloaded. If no group is
+essential, it says that there's nothing to check yet.
+
+These are this page's choices, which the owner has accepted:
 
 - If no product can conform for a role, that line says so and points to Profile, since no ticks would
   settle its checklist.
@@ -120,7 +120,7 @@ The brief leaves these open. They're this page's choices, which the owner has ac
 
 - A product *conforms* if it has all that's required for its role, nothing that's forbidden, all
   that its own features need, and something from each *essential* group.
-- Two products *can talk* if they share a feature in every essential group. That supposes that they
+- Two conforming products *can talk* if they share a feature in every essential group. That supposes that they
   can find the one they share, by negotiation or by being configured.
 - A *gap* is an essential group in which some conforming pair shares nothing.
 - A feature is *one-sided* if it's required for senders and forbidden for receivers, directly or
@@ -174,8 +174,8 @@ to finish.
 | Each feature appears exactly once per role in the checklist, with its status. | checklist.stet | Its clauses, hints and counts |
 | Each feature has exactly one row in the requirements table, with its name, its group and both statuses. Once any feature has a clause, each row has its feature's own. | requirements.stet | The page's own numbers, the Needs column and the CSV's last column |
 | A ticked product is called conforming just when it meets the definition above. | product.stet, document.stet | |
-| **These two products** tries just the features that are ticked for each role. It finds that they can talk only if they share a feature in every essential group, which doesn't mean that they conform. When they can't, it finds just the essential groups in which they share nothing, in the table's order. | trial.stet | That it keeps up with the ticks, the draft, Undo and other tabs |
-| Two ticked products get plugs if they can talk, or if both conform, and not otherwise. There are no plugs while no group is essential. | trial.stet | The line that takes their place |
+| **These two products** tries just the features that are ticked for each role. It finds that they can talk just when both conform and they share a feature in every essential group. When two that conform can't, it finds just the essential groups in which they share nothing, in the table's order. Otherwise it finds just the products that don't conform. | trial.stet | That it keeps up with the ticks, the draft, Undo and other tabs |
+| Two ticked products get plugs if they share a feature in every essential group, or if both conform, and not otherwise. There are no plugs while no group is essential. | trial.stet | The line that takes their place |
 | A plug has every feature of its product, under that feature's group, and no other. A group on the plugs is marked just when it's essential and the two share nothing in it. | wiring.stet | That no feature is there twice, the order, the labels, and whether the plugs close |
 | An import makes up no decision. It withdraws one just when its feature has gone, or it can't stand with a newer one that's kept. The titles and ticks stay, and a new feature has no tick. | revision.stet | Reading the sheet, and that the new draft is what it says. Matching its rows to the open features, which settles whether a feature has gone and whose decisions and ticks it keeps |
 | The preview finds each decision that would be withdrawn, with a true reason. It finds each group and feature that's added, removed or changed, and each remaining feature whose status changes. Each is found once, and nothing else is. | revision.stet | The befores and afters, whether the order changes, the verdict that's shown and the ignored columns |

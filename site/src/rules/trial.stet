@@ -5,11 +5,13 @@ import ./product { conforms, is_conforming }
 import ./profile { Role }
 import ./search { Pair, both_conform }
 
-// `unsettled` has the roles whose ticks don't conform. `unshared` has the essential groups in which
-// the two have nothing in common, so it's empty if they can talk.
+// `drawn` is for two that conform. Its `unshared` has the essential groups in which they have
+// nothing in common, so it's empty if they can talk. The other two have the roles whose ticks don't
+// conform, and it's `only_fitting` if the products still share a feature in every essential group.
 pub type Trial =
   | nothing_to_check
   | unsettled(List<Role>)
+  | only_fitting(pair: Pair, unsettled: List<Role>)
   | drawn(pair: Pair, unshared: List<GroupId>)
 
 spec fn is_ticked(document: Document, role: Role, id: FeatureId) -> Bool {
@@ -32,7 +34,7 @@ spec fn is_unshared(document: Document, group: GroupId) -> Bool {
 pub fn try_products(document: Document) -> Trial {
   spec groups = document.profile.standard.draft.groups
   claim (result is :nothing_to_check) == every _, group in groups { not group.is_essential }
-  claim if result is :drawn(pair, _) {
+  claim if result is :drawn(pair, _) | :only_fitting(pair, _) {
     every id: FeatureId {
       pair.sender.has(id) == is_ticked(document, :sender, id)
         and pair.receiver.has(id) == is_ticked(document, :receiver, id)
@@ -58,13 +60,19 @@ pub fn try_products(document: Document) -> Trial {
   // feature, and every failing pair that's shown really conforms, as the brief asks.
   claim if result is :drawn(pair, _) { both_conform(document.profile, pair) }
 
-  // No pair is held back but for that rule.
-  claim if result is :unsettled(roles) {
-    not roles.is_empty()
-      and (any group, _ in groups { is_unshared(document, group) })
-      and every role: Role {
-        roles.has(role) == not conforms(document.profile, role, document.ticked(role))
-      }
+  // No answer is held back but for that rule, and the right products are blamed.
+  claim if result is :unsettled(roles) | :only_fitting(_, roles) {
+    not roles.is_empty() and every role: Role {
+      roles.has(role) == not conforms(document.profile, role, document.ticked(role))
+    }
+  }
+
+  claim if result is :unsettled(_) {
+    any group, _ in groups { is_unshared(document, group) }
+  }
+
+  claim if result is :only_fitting(_, _) {
+    every group, _ in groups { not is_unshared(document, group) }
   }
 
   draft = document.profile.standard.draft
@@ -78,11 +86,9 @@ pub fn try_products(document: Document) -> Trial {
     group => is_unshared(document, group),
   )
 
+  prove if unshared.first() is some(group) { groups.has(group) and is_unshared(document, group) }
   unsettled =
     Role.all.filter(role => not is_conforming(document.profile, role, document.ticked(role)))
-  if unshared.is_empty() or unsettled.is_empty() {
-    :drawn(pair, unshared)
-  } else {
-    :unsettled(unsettled)
-  }
+  if unsettled.is_empty() { return :drawn(pair, unshared) }
+  if unshared.is_empty() { :only_fitting(pair, unsettled) } else { :unsettled(unsettled) }
 }

@@ -44,10 +44,10 @@ test "two that can't talk aren't drawn unless both conform" {
   expect try_products(ticking(strict, ["json", "http"], ["cbor", "coap"])) == :unsettled([:sender])
 }
 
-test "two that can talk are drawn even if they don't conform" {
+test "two that share a feature in every essential group only fit, unless both conform" {
   profile = small_profile([(:sender, :forbidden, "json"), (:receiver, :required, "alarms")])
   expect try_products(ticking(profile, ["json", "http"], ["json", "http"]))
-    == :drawn(pair_of(["json", "http"], ["json", "http"]), [])
+    == :only_fitting(pair_of(["json", "http"], ["json", "http"]), [:sender, :receiver])
 }
 
 test "there's nothing to check without an essential group, whatever is ticked" {

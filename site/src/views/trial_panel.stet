@@ -8,7 +8,7 @@ import ../rules/wording { listing }
 import ../workspace
 import ./plugs { Plugs }
 
-// The plugs are drawn in one place for both answers, so that they slide when it changes.
+// The plugs are drawn in one place for every answer, so that they slide when it changes.
 pub view TrialPanel() {
   live trial = try_products(workspace.document)
 
@@ -18,6 +18,10 @@ pub view TrialPanel() {
       match @trial {
         :nothing_to_check => "There’s nothing to check yet. Add an essential group under Draft standard."
         :unsettled(roles) => "{next_step(roles)}"
+        :only_fitting(_, roles) => {
+          <Icon name={icons.triangle_alert}/>
+          "These two share a feature in every essential group, but {at_fault(roles)}."
+        }
         :drawn(_, []) => { <Icon name={icons.plug_zap}/> "These two can talk." }
         :drawn(_, unshared) => {
           <Icon name={icons.unplug}/>
@@ -25,12 +29,18 @@ pub view TrialPanel() {
         }
       }
     </p>
-    if @trial is :drawn(pair, _) { <Plugs draft={workspace.draft} pair={pair}/> }
+    if @trial is :drawn(pair, _) | :only_fitting(pair, _) {
+      <Plugs draft={workspace.draft} pair={pair}/>
+    }
   </section>
 }
 
 fn any_of(groups: [GroupId]) -> Text {
   listing(groups.map(group => workspace.draft.groups[group].name), conjunction: "or")
+}
+
+fn at_fault(unsettled: [Role]) -> Text {
+  if unsettled is [role] { "the {role.name} doesn’t conform" } else { "neither conforms" }
 }
 
 fn next_step(unsettled: [Role]) -> Text {

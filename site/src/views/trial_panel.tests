@@ -1,6 +1,8 @@
+import sim
 import test_tabs { BrowserTab, css, open_tab, role, wait }
 import ../helpers { open_document }
-import ../rules/generated { FeatureCount, any_ticked_document }
+import ../rules/document { Tick }
+import ../rules/generated { FeatureCount, any_feature, any_ticked_document }
 import ../rules/model { in_words, model_ticked, model_unshared, on_one_line }
 import ../samples { Starter }
 
@@ -142,7 +144,7 @@ test "two that can't talk are drawn only while both conform, and the line says w
   toggle(tab, :sender, ["XML"])
   expect_line(tab, "Settle the receiver’s {reason}")
   close_cold_chain_pair(tab)
-  expect_closed(tab)
+  expect_closed(tab, line: "{share_but} the receiver doesn’t conform.")
 }
 
 test "two that share a feature in every essential group can talk only if both conform" {
@@ -271,8 +273,15 @@ test "any ticks are drawn and judged as a plain model says, and change nothing" 
   size: FeatureCount,
 ) {
   set_time_limit(120s)
-  document = any_ticked_document(size)
-  draft = document.profile.standard.draft
+  var document = any_ticked_document(size)
+  draft = copy document.profile.standard.draft
+
+  // One more tick often spoils a product that conformed, while the two still share all that they
+  // did.
+  if size > 0 and Sim.below(2) == 1 {
+    document.set_tick(Tick { role: sim.one_of(Role.all), feature: any_feature(draft) }, true)
+  }
+
   tab = open_document(document)
   before = tab.stored(:local, "document")
   tab.click(role(:tab, "Checklist"))
@@ -282,14 +291,25 @@ test "any ticks are drawn and judged as a plain model says, and change nothing" 
   }
 
   unshared = model_unshared(document)
-  if not unshared.is_empty() and tab.texts(css(".checklist .badge")) != ["Conforms", "Conforms"] {
+  conforming = tab.texts(css(".checklist .badge")).map(badge => badge == "Conforms")
+  if not unshared.is_empty() and conforming != [true, true] {
     expect tab.count(css(".plugs")) == 0 and not tab.has_text(css(".trial p"), "These two")
     return
   }
 
   expect pins(tab).sorted() == on_one_line(model_ticked(document, :sender)).sorted()
   expect sockets(tab).sorted() == on_one_line(model_ticked(document, :receiver)).sorted()
-  if unshared.is_empty() { return expect_closed(tab) }
+  if unshared.is_empty() {
+    line = match (conforming[0], conforming[1]) {
+      (true, true) => "{can_talk}"
+      (false, true) => "{share_but} the sender doesn’t conform."
+      (true, false) => "{share_but} the receiver doesn’t conform."
+      (false, false) => "{share_but} neither conforms."
+    }
+
+    return expect_closed(tab, line: line)
+  }
+
   expect tab.texts(css(".trial p"))
     == on_one_line(["{cannot_talk} {in_words(unshared, last_word: "or")}."])
   expect tab.texts(css(".trial .apart .band.broken")) == on_one_line(unshared)
