@@ -25,8 +25,12 @@ Chromium.
   from a spreadsheet, as described below. The two samples under **New** are made up.
 
 The browser keeps one profile, and **Save to a file** keeps more or passes one on. Undo (Ctrl+Z)
-goes back 200 steps, until you reload or another tab changes the profile. If another tab changes what
-an open form or question is about, the page says so, and doesn't act on it.
+goes back 200 steps, until you reload or another tab changes the profile.
+
+Once another tab has changed the draft or the titles in any way, even their order, every open form says
+so, and neither saves nor deletes. It works again only if they're put back just as they were. A change
+to statuses or ticks alone doesn't stop a form. A question or an import's preview is stopped by any
+change at all. Until you ask for that preview, **Import draft** isn't tied to any draft.
 
 If the browser's copy can't be read, the page shows the sample, with a warning whose button downloads
 that text exactly as it was kept. At the first change the warning goes, and the text is moved to the
@@ -190,10 +194,12 @@ experimental model of a page.
   ticks, by an import, or by New or Open.
 - An import is made only from its preview. It puts in place just what was previewed, and only if the
   profile is still the same.
+- An edit of the draft or the titles is made only if both are still the ones that it started from.
+  That a form passes on the ones that it was opened on, and that their order counts, are only tested.
 - All yes-or-no questions go through one function, `workspace.confirm`. That it ignores a yes once
   another tab has changed the profile is only tested.
 
-The first three cover only the changes that go through `workspace.commit`. Undo and Redo save the
+The first four cover only the changes that go through `workspace.commit`. Undo and Redo save the
 profile without it, and no claim stops other code in workspace.stet from doing so too. The comparison
 that tells whether the profile is still the same is only tested.
 

@@ -4,7 +4,7 @@ import storage
 import extra/undo { History }
 import widgets/dialog
 import widgets/toasts
-import ./rules/document { Document, Tick }
+import ./rules/document { Basis, Document, Tick }
 import ./rules/draft { Draft, FeatureId }
 import ./rules/one_sided { one_sided_warning }
 import ./rules/profile { Decision, Role }
@@ -104,11 +104,16 @@ pub action propose(decision: Decision) {
   if not news.is_empty() { toasts.show(news) }
 }
 
-pub fn redraft(changed: Draft) {
+// Puts in place a draft that was edited from `basis`, and returns false if that has gone.
+pub fn redraft(basis: Basis, changed: Draft) -> Bool {
+  claim before commit(_) { (old @document).rests_on(basis) }
+
+  if not @document.rests_on(basis) { return false }
   after = @profile.carried_over(changed)
   news = casualties(@profile, after)
   commit(Document { ..@document, profile: after })
   if not news.is_empty() { toasts.show(news, kind: :warning, duration: 0s) }
+  true
 }
 
 // Puts in place the very document that was previewed, unless the one that it was made from has
@@ -121,8 +126,13 @@ pub fn revise(revision: Revision) {
   commit(revision.after)
 }
 
-pub fn retitle(title: Text, draft_title: Text) {
+// Returns false if `basis` has gone.
+pub fn retitle(basis: Basis, title: Text, draft_title: Text) -> Bool {
+  claim before commit(_) { (old @document).rests_on(basis) }
+
+  if not @document.rests_on(basis) { return false }
   commit(Document { ..@document, title, draft_title })
+  true
 }
 
 pub fn tick(role: Role, feature: FeatureId, is_ticked: Bool) {

@@ -1,6 +1,6 @@
 // All that's saved in the browser, and in a file.
 import json { Json }
-import ./draft { FeatureId, is_well_named }
+import ./draft { Draft, FeatureId, is_well_named }
 import ./naming { name_key }
 import ./product { Product }
 import ./profile { Profile, Role }
@@ -15,7 +15,12 @@ pub data Document is Json {
   ticks: List<Tick> = [],
 }
 
-pub fn Document.titles(self) -> (Text, Text) { (@title, @draft_title) }
+// What a form is opened on, which is all of a document but its decisions and ticks.
+pub data Basis { title: Text, draft_title: Text, draft: Draft }
+
+pub fn Document.basis(self) -> Basis {
+  Basis { title: @title, draft_title: @draft_title, draft: @profile.standard.draft }
+}
 
 // Says what's wrong if it has a title or a name that the forms would have refused.
 pub fn Document.naming_problem(self) -> Text? {
@@ -50,10 +55,18 @@ pub fn Document.set_tick(edit self, tick: Tick, is_ticked: Bool) {
 
 // `==` ignores the order of a Map, but the order of the groups and features gives the clause
 // numbers.
+fn is_in_same_order(ours: Draft, theirs: Draft) -> Bool {
+  ours.groups.keys() == theirs.groups.keys() and ours.in_order() == theirs.in_order()
+}
+
 pub fn Document.is_same_as(self, other: Document) -> Bool {
-  ours = @profile.standard.draft
-  theirs = other.profile.standard.draft
-  self == other
-    and ours.groups.keys() == theirs.groups.keys()
-    and ours.in_order() == theirs.in_order()
+  self == other and is_in_same_order(@profile.standard.draft, other.profile.standard.draft)
+}
+
+pub fn Document.rests_on(self, basis: Basis) -> Bool {
+  claim if result {
+    @title == basis.title and @draft_title == basis.draft_title and @profile.standard.draft == basis.draft
+  }
+
+  @basis() == basis and is_in_same_order(@profile.standard.draft, basis.draft)
 }

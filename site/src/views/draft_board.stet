@@ -4,6 +4,7 @@ import page
 import extra/sortable
 import widgets/toasts
 import ../documents
+import ../rules/document { Basis }
 import ../rules/draft { Feature, FeatureId, Group, GroupId, max_group_size }
 import ../rules/wording { listing }
 import ../workspace
@@ -12,20 +13,23 @@ import ./group_form { GroupForm }
 import ./import_dialog { ImportDialog }
 import ./title_form { TitleForm }
 
-type Form = titles((Text, Text)) | group(GroupId, Group) | feature(FeatureId, Feature) | sheet
+type Form = titles | group(GroupId, Group) | feature(FeatureId, Feature) | sheet
 data Line { id: FeatureId, feature: Feature }
 
-var form: Form? = none
+var form: (Form, Basis)? = none
+
+fn open(chosen: Form) { @form = (chosen, workspace.document.basis()) }
 
 fn move_feature(move: sortable.Move<FeatureId>) {
-  var draft = copy workspace.draft
+  basis = workspace.document.basis()
+  var draft = copy basis.draft
   group = draft.groups.keys()[move.to.list]
   draft.move_feature(move.id, group, move.before) catch refusal {
     toasts.show(refusal.sentence(), kind: :warning)
     return
   }
 
-  workspace.redraft(draft)
+  _ = workspace.redraft(basis, draft)
 }
 
 pub view DraftBoard() {
@@ -41,12 +45,12 @@ pub view DraftBoard() {
       "List what the draft standard offers. Put alternatives in one group, and say what each one needs."
     </p>
     <div class="row">
-      <button on.click={@form = :sheet}><Icon name={icons.upload}/>"Import draft"</button>
+      <button on.click={open(:sheet)}><Icon name={icons.upload}/>"Import draft"</button>
       <button on.click={documents.download_draft()}>
         <Icon name={icons.download}/>"Download draft"
       </button>
-      <button on.click={@form = :titles(workspace.document.titles())}>"Edit titles"</button>
-      <button class="primary" on.click={@form = :group(page.uuid(), Group { name: "" })}>
+      <button on.click={open(:titles)}>"Edit titles"</button>
+      <button class="primary" on.click={open(:group(page.uuid(), Group { name: "" }))}>
         <Icon name={icons.plus}/>"Add group"
       </button>
     </div>
@@ -65,10 +69,20 @@ pub view DraftBoard() {
     }
   </div>
   match @form {
-    some(:titles(titles)) => <TitleForm start={titles} on.close={@form = none}/>
-    some(:group(id, group)) => <GroupForm id={id} start={group} on.close={@form = none}/>
-    some(:feature(id, feature)) => <FeatureForm id={id} start={feature} on.close={@form = none}/>
-    some(:sheet) => <ImportDialog on.close={@form = none}/>
+    some((:titles, basis)) => <TitleForm basis={basis} on.close={@form = none}/>
+    some((:group(id, group), basis)) => <GroupForm
+      basis={basis}
+      id={id}
+      start={group}
+      on.close={@form = none}
+    />
+    some((:feature(id, feature), basis)) => <FeatureForm
+      basis={basis}
+      id={id}
+      start={feature}
+      on.close={@form = none}
+    />
+    some((:sheet, _)) => <ImportDialog on.close={@form = none}/>
     none => {}
   }
 }
@@ -80,14 +94,14 @@ view GroupColumn(id: GroupId, group: Group, children: view()) {
       <span class="badge">
         if group.is_essential { "Essential" } else { "Not essential" }
       </span>
-      <EditButton label="Edit group {group.name}" on.click={@form = :group(id, group)}/>
+      <EditButton label="Edit group {group.name}" on.click={open(:group(id, group))}/>
     </header>
     children()
     if workspace.draft.members(id).size < max_group_size {
       <button
         class="ghost add"
         aria-label="Add feature to {group.name}"
-        on.click={@form = :feature(page.uuid(), Feature { name: "", group: id })}
+        on.click={open(:feature(page.uuid(), Feature { name: "", group: id }))}
       >
         <Icon name={icons.plus}/>"Add feature"
       </button>
@@ -108,7 +122,7 @@ view FeatureLine(id: FeatureId, feature: Feature) {
         <small class="muted">"needs {listing(workspace.draft.names(needs))}"</small>
       }
     </span>
-    <EditButton label="Edit {feature.name}" on.click={@form = :feature(id, feature)}/>
+    <EditButton label="Edit {feature.name}" on.click={open(:feature(id, feature))}/>
   </div>
 }
 

@@ -14,6 +14,14 @@ fn add_need(tab: BrowserTab, name: Str) {
   tab.click(role(:option, name))
 }
 
+fn expect_stopped(tab: BrowserTab, theirs: Text?) {
+  expect tab.has_text(role(:alert), "Another tab has changed this")
+  expect tab.count(css("dialog footer button:enabled")) == 1 and tab.is_enabled("Cancel")
+  tab.press_in("Name", "enter")
+  wait(1s)
+  expect tab.stored(:local, "document") == theirs
+}
+
 test "a new feature can be required, and brings its needs along" {
   tab = open_draft()
   tab.click("Add feature to Transport")
@@ -105,8 +113,7 @@ test "a feature can't be saved into a group that another tab has deleted" {
   other.click("Edit group Timestamps")
   other.click("Delete")
   wait(1s)
-  tab.click("Save")
-  expect tab.is_visible("Its group has been deleted.")
+  expect_stopped(tab, other.stored(:local, "document"))
 }
 
 test "the titles can be changed, but not left blank" {
@@ -160,14 +167,6 @@ test "a form that was left open doesn't take away a need that another tab has ad
   expect other.texts(css("[aria-label=Timestamps] small")) == ["needs Batches"]
   expect tab.has_text(role(:alert), "Another tab has changed this")
   expect tab.value("Note") == "Counts from the last restart."
-}
-
-fn expect_stopped(tab: BrowserTab, theirs: Text?) {
-  expect tab.has_text(role(:alert), "Another tab has changed this")
-  expect tab.count(css("dialog footer button:enabled")) == 1 and tab.is_enabled("Cancel")
-  tab.press_in("Name", "enter")
-  wait(1s)
-  expect tab.stored(:local, "document") == theirs
 }
 
 test "a form isn't saved into a profile that another tab has opened" {

@@ -2,16 +2,17 @@ import text_search
 import unicode
 import widgets/combobox { MultiSelect, Option }
 import widgets/toasts
-import ../rules/draft { Feature, FeatureId }
+import ../rules/document { Basis }
+import ../rules/draft { Draft, Feature, FeatureId }
 import ../workspace
 import ./form_dialog { FormDialog }
 
-pub view FeatureForm(id: FeatureId, start: Feature, on.close) {
+pub view FeatureForm(basis: Basis, id: FeatureId, start: Feature, on.close) {
   var feature = Feature { ..start, needs: start.distinct_needs(id) }
   var search = ""
   var problem: Text? = none
-  live exists = workspace.draft.features.has(id)
-  live others = workspace.draft.features.keys().filter(other => other != id)
+  live exists = basis.draft.features.has(id)
+  live others = basis.draft.features.keys().filter(other => other != id)
 
   fn save() {
     if not @search.is_blank() {
@@ -19,27 +20,23 @@ pub view FeatureForm(id: FeatureId, start: Feature, on.close) {
       return
     }
 
-    // A need that another tab has deleted is no longer shown, so it isn't saved.
-    needs = @feature.needs.filter(need => @others.has(need))
-    var draft = copy workspace.draft
+    var draft = copy basis.draft
     draft.put_feature(id, Feature {
       ..@feature,
       name: unicode.trim(@feature.name),
-      needs,
       clause: unicode.trim(@feature.clause),
     }) catch refusal {
       @problem = refusal.sentence()
       return
     }
 
-    workspace.redraft(draft)
-    on.close()
+    if workspace.redraft(basis, draft) { on.close() }
   }
 
   fn delete() {
-    var draft = copy workspace.draft
+    var draft = copy basis.draft
     draft.remove_feature(id)
-    workspace.redraft(draft)
+    if not workspace.redraft(basis, draft) { return }
     toasts.show("Deleted {start.name}. Undo brings it back.")
     on.close()
   }
@@ -47,7 +44,7 @@ pub view FeatureForm(id: FeatureId, start: Feature, on.close) {
   <FormDialog
     title={if @exists { "Edit feature" } else { "New feature" }}
     problem={@problem}
-    is_outdated={workspace.draft.features.get(id) is some(now) and now != start}
+    basis={basis}
     can_delete={@exists}
     on.save={save()}
     on.delete={delete()}
@@ -56,13 +53,13 @@ pub view FeatureForm(id: FeatureId, start: Feature, on.close) {
     <label>"Name" <input autofocus value={edit @feature.name}/></label>
     <label>"Clause" <input value={edit @feature.clause}/></label>
     <label>"Note" <input value={edit @feature.note}/></label>
-    <NeedsField needs={edit @feature.needs} search={edit @search} candidates={@others}/>
+    <NeedsField draft={basis.draft} needs={edit @feature.needs} search={edit @search} candidates={@others}/>
   </FormDialog>
 }
 
-view NeedsField(edit needs: List<FeatureId>, edit search: Text, candidates: [FeatureId]) {
+view NeedsField(draft: Draft, edit needs: List<FeatureId>, edit search: Text, candidates: [FeatureId]) {
   live options =
-    candidates.map(id => Option { value: id, label: workspace.draft.features[id].name })
+    candidates.map(id => Option { value: id, label: draft.features[id].name })
 
   <div class="field">
     <label for="needs">"Needs"</label>

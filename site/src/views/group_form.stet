@@ -1,32 +1,32 @@
 import unicode
 import widgets/toasts
+import ../rules/document { Basis }
 import ../rules/draft { Group, GroupId }
 import ../workspace
 import ./form_dialog { FormDialog }
 
-pub view GroupForm(id: GroupId, start: Group, on.close) {
+pub view GroupForm(basis: Basis, id: GroupId, start: Group, on.close) {
   var name = copy start.name
   var is_essential = start.is_essential
   var problem: Text? = none
-  live exists = workspace.draft.groups.has(id)
+  live exists = basis.draft.groups.has(id)
 
   fn save() {
-    var draft = copy workspace.draft
+    var draft = copy basis.draft
     group = Group { name: unicode.trim(@name), is_essential: @is_essential }
     draft.put_group(id, group) catch refusal {
       @problem = refusal.sentence()
       return
     }
 
-    workspace.redraft(draft)
-    on.close()
+    if workspace.redraft(basis, draft) { on.close() }
   }
 
   fn delete() {
-    var draft = copy workspace.draft
+    var draft = copy basis.draft
     count = draft.members(id).size
     draft.remove_group(id)
-    workspace.redraft(draft)
+    if not workspace.redraft(basis, draft) { return }
     toasts.show(
       "Deleted {start.name}, with {count.with_noun("feature", "features")}. Undo brings it back."
     )
@@ -36,7 +36,7 @@ pub view GroupForm(id: GroupId, start: Group, on.close) {
   <FormDialog
     title={if @exists { "Edit group" } else { "New group" }}
     problem={@problem}
-    is_outdated={workspace.draft.groups.get(id) is some(now) and now != start}
+    basis={basis}
     can_delete={@exists}
     on.save={save()}
     on.delete={delete()}

@@ -1,11 +1,12 @@
 import unicode
+import ../rules/document { Basis }
 import ../rules/naming { name_key }
 import ../workspace
 import ./form_dialog { FormDialog }
 
-pub view TitleForm(start: (Text, Text), on.close) {
-  var title = copy start.0
-  var draft_title = copy start.1
+pub view TitleForm(basis: Basis, on.close) {
+  var title = copy basis.title
+  var draft_title = copy basis.draft_title
   var problem: Text? = none
 
   fn save() {
@@ -15,14 +16,13 @@ pub view TitleForm(start: (Text, Text), on.close) {
       return
     }
 
-    workspace.retitle(new_title, new_draft_title)
-    on.close()
+    if workspace.retitle(basis, new_title, new_draft_title) { on.close() }
   }
 
   <FormDialog
     title="Titles"
     problem={@problem}
-    is_outdated={workspace.document.titles() != start}
+    basis={basis}
     on.save={save()}
     on.close={on.close()}
   >
