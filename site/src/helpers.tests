@@ -1,6 +1,6 @@
 // What the page tests share.
 import json
-import test_tabs { BrowserTab, css, open_blank_tab }
+import test_tabs { BrowserTab, css, open_blank_tab, role }
 import ./rules/document { Document }
 
 // Reads which of a feature's three buttons is pressed, given a label such as "JSON for senders".
@@ -13,4 +13,10 @@ pub fn open_document(document: Document, browser: Str = "tab") -> BrowserTab {
   tab.store(:local, "document", json.encode(document))
   tab.visit("/")
   tab
+}
+
+// Picks a need in the form that's open.
+pub fn add_need(tab: BrowserTab, name: Str) {
+  tab.type("Needs", name)
+  tab.click(role(:option, name))
 }

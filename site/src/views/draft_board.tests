@@ -1,5 +1,5 @@
 import test_tabs { BrowserTab, css, open_tab, role, wait }
-import ../helpers { status }
+import ../helpers { add_need, status }
 
 with test_tabs
 
@@ -7,11 +7,6 @@ fn open_draft() -> BrowserTab {
   tab = open_tab("/")
   tab.click(role(:tab, "Draft standard"))
   tab
-}
-
-fn add_need(tab: BrowserTab, name: Str) {
-  tab.type("Needs", name)
-  tab.click(role(:option, name))
 }
 
 fn expect_stopped(tab: BrowserTab, theirs: Text?) {
