@@ -1,5 +1,5 @@
 // Puts into words what a decision does beyond the feature that it's about.
-import ./profile { Decision, Profile, Status, overturns }
+import ./profile { Decision, Profile, Role, Status, overturns }
 import ./wording { listing }
 
 // Lists the other statuses that changed, or is empty if none did.
@@ -43,11 +43,23 @@ pub fn objection(profile: Profile, decision: Decision) -> Text {
   "{sentences.join(" ")} This would withdraw {those}."
 }
 
-// Lists the decisions that a change to the draft has withdrawn, or is empty if there are none.
-pub fn casualties(before: Profile, after: Profile) -> Text {
-  claim result.is_empty() == every decision in before.decisions {
+spec fn keeps_decisions(before: Profile, after: Profile) -> Bool {
+  every decision in before.decisions {
     after.decisions.has(decision) or not after.standard.draft.features.has(decision.feature)
   }
+}
+
+spec fn keeps_statuses(before: Profile, after: Profile) -> Bool {
+  every role: Role {
+    every id, _ in before.standard.draft.features {
+      if after.standard.draft.features.has(id) { before.status(role, id) == after.status(role, id) }
+    }
+  }
+}
+
+// Lists the decisions that a change to the draft has withdrawn, or is empty if there are none.
+pub fn casualties(before: Profile, after: Profile) -> Text {
+  claim result.is_empty() == (keeps_decisions(before, after) and keeps_statuses(before, after))
 
   features = after.standard.draft.features
   lost = before.decisions.filter(it => features.has(it.feature) and not after.decisions.has(it))
