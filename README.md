@@ -27,6 +27,10 @@ Chromium.
 The browser keeps one profile, and **Save to a file** keeps more or passes one on. Undo (Ctrl+Z)
 goes back 200 steps, until you reload or another tab changes the profile.
 
+After you save or delete a feature or a group, a notice names any decisions that were withdrawn, and
+then each remaining feature whose status changed, for each role and in the table's order. It stays until
+you close it. A feature that you've just added isn't listed.
+
 Once another tab has changed the draft or the titles in any way, even their order, every open form says
 so, and neither saves nor deletes. It works again only if they're put back just as they were. A change
 to statuses or ticks alone doesn't stop a form. A question or an import's preview is stopped by any
@@ -166,6 +170,7 @@ to finish.
 | A feature gets the status that you choose. That withdraws just the decisions that can't stand with it, and none about the other role. | profile.stet | The notice of what else changed |
 | Choosing a status calls for a question just when it would withdraw a decision about another feature. | ripple.stet | |
 | A change to the draft withdraws a decision just when its feature has gone, or a new dependency sets it against a newer one that's kept. Such a clash always has a notice. The other decisions stay, in order. | profile.stet, ripple.stet | |
+| An edit of the draft has a notice just when it withdraws a decision about a remaining feature, or changes such a feature's status. Each feature whose status changes is found once for its role, and no other is. | ripple.stet | That the notice names those features, under their new statuses and in order |
 | A file's decisions are accepted just when they name listed features and don't contradict each other. No requirement or ban is then lost or made up. | profile.stet | Refusing a damaged file, or an unknown key |
 | A saved profile reads back with the same groups, features and decisions, in the same order. | profile.stet | Its titles and ticks, that its names and keys pass the checks for a file, and the browser's own parser, storage and files |
 | No edit gives a draft a blank or repeated name, if it had none. The check of a file's names fails just when one is blank or repeated, or a title is blank. | draft.stet, document.stet | Which names count as blank or the same, and that opening a file runs the check |
@@ -196,10 +201,11 @@ experimental model of a page.
   profile is still the same.
 - An edit of the draft or the titles is made only if both are still the ones that it started from.
   That a form passes on the ones that it was opened on, and that their order counts, are only tested.
+- When such an edit calls for a notice, it's shown, with no time limit.
 - All yes-or-no questions go through one function, `workspace.confirm`. That it ignores a yes once
   another tab has changed the profile is only tested.
 
-The first four cover only the changes that go through `workspace.commit`. Undo and Redo save the
+The first five cover only the changes that go through `workspace.commit`. Undo and Redo save the
 profile without it, and no claim stops other code in workspace.stet from doing so too. The comparison
 that tells whether the profile is still the same is only tested.
 

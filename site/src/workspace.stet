@@ -10,7 +10,7 @@ import ./rules/one_sided { one_sided_warning }
 import ./rules/profile { Decision, Role }
 import ./rules/remedies { Remedy }
 import ./rules/revision { Revision }
-import ./rules/ripple { casualties, objection, ripple }
+import ./rules/ripple { edit_notice, objection, ripple }
 import ./rules/verdict { judge }
 import ./rules/wording { file_name }
 import ./samples { Starter }
@@ -107,12 +107,17 @@ pub action propose(decision: Decision) {
 // Puts in place a draft that was edited from `basis`, and returns false if that has gone.
 pub fn redraft(basis: Basis, changed: Draft) -> Bool {
   claim before commit(_) { (old @document).rests_on(basis) }
+  claim after commit(next) returned _ {
+    if edit_notice(old @profile, next.profile) is some(notice) {
+      toasts.show(text: notice, duration: 0s) called
+    }
+  }
 
   if not @document.rests_on(basis) { return false }
   after = @profile.carried_over(changed)
-  news = casualties(@profile, after)
+  news = edit_notice(@profile, after)
   commit(Document { ..@document, profile: after })
-  if not news.is_empty() { toasts.show(news, kind: :warning, duration: 0s) }
+  if news is some(notice) { toasts.show(notice, kind: :warning, duration: 0s) }
   true
 }
 

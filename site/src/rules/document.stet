@@ -65,7 +65,9 @@ pub fn Document.is_same_as(self, other: Document) -> Bool {
 
 pub fn Document.rests_on(self, basis: Basis) -> Bool {
   claim if result {
-    @title == basis.title and @draft_title == basis.draft_title and @profile.standard.draft == basis.draft
+    @title == basis.title
+      and @draft_title == basis.draft_title
+      and @profile.standard.draft == basis.draft
   }
 
   @basis() == basis and is_in_same_order(@profile.standard.draft, basis.draft)

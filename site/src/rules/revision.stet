@@ -4,6 +4,7 @@ import ./document { Document }
 import ./draft { Draft, FeatureId, GroupId, is_well_named }
 import ./matching { revised_draft }
 import ./profile { Decision, Role, overturns }
+import ./ripple
 import ./sheet { Sheet }
 
 pub type Revision { pub readonly before: Document, pub readonly after: Document }
@@ -91,10 +92,7 @@ pub fn Revision.shifted(self, role: Role) -> List<FeatureId> {
           }
   }
 
-  (was, now) = (@before.profile, @after.profile)
-  now.standard.draft.in_order().filter(
-    id => was.standard.draft.features.has(id) and was.status(role, id) != now.status(role, id)
-  )
+  ripple.shifted(@before.profile, @after.profile, role)
 }
 
 // Returns the features that are added, changed in any way or removed.

@@ -1,4 +1,6 @@
-// Puts into words what a decision does beyond the feature that it's about.
+// Puts into words what a decision, or an edit of the draft, does beyond the feature that it's
+// about.
+import ./draft { FeatureId }
 import ./profile { Decision, Profile, Role, Status, overturns }
 import ./wording { listing }
 
@@ -9,14 +11,18 @@ pub fn ripple(before: Profile, after: Profile, decision: Decision) -> Text {
     id != decision.feature and before.status(role, id) != after.status(role, id)
   })
 
-  var sentences = List<Text>()
-  for status in Status.all {
-    names = draft.names(changed.filter(id => after.status(role, id) == status))
-    if names.is_empty() { continue }
-    sentences.push("Now {status.name} for {role.plural}: {listing(names)}.")
-  }
+  new_statuses(after, role, changed).join(" ")
+}
 
-  sentences.join(" ")
+// Returns a sentence for each status that any of these features has.
+fn new_statuses(profile: Profile, role: Role, changed: [FeatureId]) -> List<Text> {
+  claim result.is_empty() == changed.is_empty()
+
+  Status.all.filter_map(status => {
+    names = profile.standard.draft.names(changed.filter(id => profile.status(role, id) == status))
+    if names.is_empty() { return none }
+    "Now {status.name} for {role.plural}: {listing(names)}."
+  })
 }
 
 // Explains which earlier decisions this one would withdraw, or is empty if it would withdraw none.
@@ -49,21 +55,50 @@ spec fn keeps_decisions(before: Profile, after: Profile) -> Bool {
   }
 }
 
-spec fn keeps_statuses(before: Profile, after: Profile) -> Bool {
-  every role: Role {
-    every id, _ in before.standard.draft.features {
-      if after.standard.draft.features.has(id) { before.status(role, id) == after.status(role, id) }
-    }
+spec fn keeps_statuses(before: Profile, after: Profile, role: Role) -> Bool {
+  every id, _ in before.standard.draft.features {
+    if after.standard.draft.features.has(id) { before.status(role, id) == after.status(role, id) }
   }
 }
 
-// Lists the decisions that a change to the draft has withdrawn, or is empty if there are none.
-pub fn casualties(before: Profile, after: Profile) -> Text {
-  claim result.is_empty() == (keeps_decisions(before, after) and keeps_statuses(before, after))
+// Says which decisions a change to the draft has withdrawn, and which statuses it has changed.
+pub fn edit_notice(before: Profile, after: Profile) -> Text? {
+  claim (result is none)
+    == (keeps_decisions(before, after) and every role: Role { keeps_statuses(before, after, role) })
+
+  sentences = casualties(before, after)
+    + new_statuses(after, :sender, shifted(before, after, :sender))
+    + new_statuses(after, :receiver, shifted(before, after, :receiver))
+  if sentences.is_empty() { none } else { sentences.join(" ") }
+}
+
+fn casualties(before: Profile, after: Profile) -> List<Text> {
+  claim result.is_empty() == keeps_decisions(before, after)
 
   features = after.standard.draft.features
   lost = before.decisions.filter(it => features.has(it.feature) and not after.decisions.has(it))
-  if lost.is_empty() { return "" }
+  if lost.is_empty() { return [] }
   phrases = lost.map(it => "{features[it.feature].name} {it.status.name} for {it.role.plural}")
-  "That set decisions at odds, so the earlier ones were withdrawn: {listing(phrases)}."
+  ["That set decisions at odds, so the earlier ones were withdrawn: {listing(phrases)}."]
+}
+
+// Returns the features that remain and get another status, in the table's new order.
+pub fn shifted(before: Profile, after: Profile, role: Role) -> List<FeatureId> {
+  claim every id: FeatureId {
+    result.count_of(id)
+      == if before.standard.draft.features.has(id)
+          and after.standard.draft.features.has(id)
+          and before.status(role, id) != after.status(role, id) {
+            1
+          } else {
+            0
+          }
+  }
+
+  claim result.is_empty() == keeps_statuses(before, after, role)
+
+  after.standard.draft.in_order().filter(
+    id => before.standard.draft.features.has(id)
+      and before.status(role, id) != after.status(role, id)
+  )
 }

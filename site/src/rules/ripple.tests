@@ -52,7 +52,7 @@ test "after any edit, the notice names just the remaining features whose status 
   var draft = copy before.standard.draft
   each(Edit.all).make(edit draft)
   after = before.carried_over(draft)
-  notice = casualties(before, after)
+  notice = edit_notice(before, after) else ""
   statuses = notice.bytes.find_bytes("Now ") else notice.size
   expect notice[statuses..] == model_sentences(before, after).join(" ")
 

@@ -53,13 +53,22 @@ pub view FeatureForm(basis: Basis, id: FeatureId, start: Feature, on.close) {
     <label>"Name" <input autofocus value={edit @feature.name}/></label>
     <label>"Clause" <input value={edit @feature.clause}/></label>
     <label>"Note" <input value={edit @feature.note}/></label>
-    <NeedsField draft={basis.draft} needs={edit @feature.needs} search={edit @search} candidates={@others}/>
+    <NeedsField
+      draft={basis.draft}
+      needs={edit @feature.needs}
+      search={edit @search}
+      candidates={@others}
+    />
   </FormDialog>
 }
 
-view NeedsField(draft: Draft, edit needs: List<FeatureId>, edit search: Text, candidates: [FeatureId]) {
-  live options =
-    candidates.map(id => Option { value: id, label: draft.features[id].name })
+view NeedsField(
+  draft: Draft,
+  edit needs: List<FeatureId>,
+  edit search: Text,
+  candidates: [FeatureId],
+) {
+  live options = candidates.map(id => Option { value: id, label: draft.features[id].name })
 
   <div class="field">
     <label for="needs">"Needs"</label>
