@@ -20,3 +20,13 @@ pub fn add_need(tab: BrowserTab, name: Str) {
   tab.type("Needs", name)
   tab.click(role(:option, name))
 }
+
+// Imports these cells, and goes on to Checklist.
+pub fn import_sheet(tab: BrowserTab, cells: Str) {
+  tab.click(role(:tab, "Draft standard"))
+  tab.click("Import draft")
+  tab.paste("Or paste cells", cells)
+  tab.click("Preview")
+  tab.click("Confirm")
+  tab.click(role(:tab, "Checklist"))
+}

@@ -1,6 +1,6 @@
 import sim
 import test_tabs { BrowserTab, css, open_tab, role, wait }
-import ../helpers { open_document }
+import ../helpers { import_sheet, open_document }
 import ../rules/document { Tick }
 import ../rules/generated { FeatureCount, any_feature, any_ticked_document }
 import ../rules/model { in_words, model_ticked, model_unshared, on_one_line }
@@ -169,15 +169,6 @@ test "the line doesn't ask for ticks if none would make a product conform" {
   for name in ["JSON", "CBOR"] { tab.click("{name}: forbidden for receivers") }
   tab.click(role(:tab, "Checklist"))
   expect_line(tab, "No receiver can conform to this profile as it stands. See why under Profile.")
-}
-
-fn import_sheet(tab: BrowserTab, cells: Str) {
-  tab.click(role(:tab, "Draft standard"))
-  tab.click("Import draft")
-  tab.paste("Or paste cells", cells)
-  tab.click("Preview")
-  tab.click("Confirm")
-  tab.click(role(:tab, "Checklist"))
 }
 
 fn toggle_essential(tab: BrowserTab, group: Str) {
