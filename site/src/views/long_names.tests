@@ -1,6 +1,10 @@
 // However long a name is, it hides no part of the table, a checklist or a notice.
 import test_tabs { BrowserTab, css, role, wait }
 import ../helpers { add_need, import_sheet, open_document }
+import ../rules/document { Document, Tick }
+import ../rules/draft { Draft, Feature, Group }
+import ../rules/profile { Decision, Profile }
+import ../rules/standard { Standard }
 import ../samples { Starter }
 
 with test_tabs
@@ -121,4 +125,85 @@ test "a notice with a cipher's name can be read and closed on a phone" {
   expect tab.has_text(css(".toast"), "Deleted {cipher}.")
   expect not tab.overflows_horizontally(css(".toast"))
   read_and_close(tab, :phone, for_both_roles("optional", "ChaCha20, Session resumption and MQTT"))
+}
+
+type Length = usual | unbroken | wordy
+
+fn Length.name(self) -> Text {
+  match self {
+    :usual => "urn:oasis:names:tc:SAML:2.0:profiles:SSO:browser"
+    :unbroken => "W".repeat(600)
+    :wordy => "Authentication of devices ".repeat(40) + "at sea"
+  }
+}
+
+type Place = feature | group | clause | everywhere
+
+// The feature is forbidden for receivers and required for senders, and the one that needs it is
+// ticked. So its name is also in a reason, a need, a fault and the warning.
+fn with_long_name(name: Str, place: Place) -> Document {
+  [feature, group, clause, title] = Place.all.map(it => if place == it or place == :everywhere {
+    "{name}"
+  } else {
+    "Short"
+  }) else panic("there are four places")
+
+  var draft = Draft()
+  draft.put_group("group", Group { name: group })
+  draft.put_feature("long", Feature { name: feature, group: "group", clause })
+  draft.put_feature("needy", Feature { name: "Resumption", group: "group", needs: ["long"] })
+  draft.put_feature("free", Feature { name: "Batches", group: "group" })
+  var profile = Profile(Standard(draft))
+  profile.decide(Decision { role: :sender, feature: "needy", status: :required })
+  profile.decide(Decision { role: :receiver, feature: "long", status: :forbidden })
+  Document { title, draft_title: title, profile, ticks: [Tick { role: :sender, feature: "needy" }] }
+}
+
+test "no name, wherever it is, hides or squeezes any part of the table or a checklist" {
+  set_time_limit(120s)
+  tab = open_document(with_long_name(each(Length.all).name(), each(Place.all)))
+  for medium in Medium.all {
+    show(tab, "Requirements", medium)
+    expect_whole_table(tab, medium)
+    expect_on_one_line(tab, css("strong", text: "Resumption"))
+    show(tab, "Checklist", medium)
+    expect_whole_checklists(tab)
+    expect_on_one_line(tab, css("strong", text: "Resumption"))
+  }
+}
+
+test "no name hides any part of a notice, or of a question" {
+  set_time_limit(120s)
+  (name, medium) = (each(Length.all).name(), each(Medium.phone, Medium.desk))
+  tab = open_document(with_long_name(name, :feature))
+  show(tab, "Profile", medium)
+  tab.click("Resumption: required for receivers")
+  expect tab.has_text(css("dialog"), name)
+    and not tab.overflows_horizontally(css("dialog, dialog *"))
+  tab.click("Cancel")
+
+  tab.click(role(:tab, "Draft standard"))
+  tab.click("Edit Resumption")
+  tab.click("Delete")
+  read_and_close(tab, medium, "Now optional for senders: {name}.")
+}
+
+test "each of many notices that were left open can still be read and closed" {
+  set_time_limit(120s)
+  name = Length.unbroken.name()
+  tab = open_document(with_long_name(name, :feature))
+  for _ in 0..4 {
+    show(tab, "Draft standard", :desk)
+    tab.click("Edit Resumption")
+    tab.click("Delete")
+    tab.press("ctrl+z")
+  }
+
+  Medium.phone.use_in(tab)
+  wait(1m)
+  for left in reverse 0..4 {
+    tab.click(css(".toast:first-child > button"))
+    wait(1s)
+    expect tab.count(css(".toast")) == left
+  }
 }
