@@ -24,6 +24,9 @@ Chromium.
 - **Draft standard** is where you enter your own groups, features and dependencies, or bring them in
   from a spreadsheet, as described below. The two samples under **New** are made up.
 
+A long name wraps, within a word if it has to, so the table and the checklists fit upright A4 and a
+window 390 wide. A notice that's too tall for its corner scrolls.
+
 The browser keeps one profile, and **Save to a file** keeps more or passes one on. Undo (Ctrl+Z)
 goes back 200 steps, until you reload or another tab changes the profile.
 
@@ -221,6 +224,9 @@ Undo, a second tab and the download of an unreadable profile are also **only tes
 generated drafts of up to 12 features, with awkward names and ids, read back the plugs, the warning,
 the needs, the table, the checklists, both downloads and a saved file. The search is also compared
 with trying every pair of products, on drafts of six features.
+
+That no name hides part of the table, a checklist or a notice is only tested, in Chromium, with names of
+up to about 1,000 letters. The tests use print styles at A4's width, and real PDFs were checked by eye.
 
 That **These two products** changes nothing, adds no step to Undo, and isn't printed or downloaded is
 only tested. On generated drafts and ticks, its plugs, marks and sentence are compared with a plain

@@ -14,26 +14,30 @@ header {
 
 h3 { margin: 0; font: 700 1.25rem var(--font-heading); }
 fieldset { display: block; margin: 1rem 0 0; break-inside: avoid; }
-legend { display: flex; justify-content: space-between; width: 100%; margin-bottom: 0.25rem; font-weight: 700; }
+legend { display: flex; gap: 0.6rem; width: 100%; margin-bottom: 0.25rem; font-weight: 700; }
+legend small { flex: none; }
 
+/* The box and the keyword stand in the margin. What doesn't fit beside the name goes under it. */
 label {
-  display: grid;
-  grid-template-columns: auto 5.2rem auto 1fr;
-  gap: 0.6rem;
+  position: relative;
+  display: flex;
+  flex-wrap: wrap;
+  gap: 0 0.6rem;
   align-items: center;
   width: auto;
   margin: 0;
-  padding: 0.4rem 0;
+  padding-block: 0.4rem;
+  padding-inline: 7.4rem 0;
   border-top: 1px solid var(--border);
   cursor: pointer;
 }
 
-label:has(.citation) { grid-template-columns: auto 5.2rem auto auto 1fr; }
-label > * { grid-area: auto; margin: 0; }
-strong { font-weight: 500; overflow-wrap: anywhere; }
-small { color: var(--muted-foreground); font-weight: 400; text-align: end; }
+label > * { margin: 0; }
+input { position: absolute; inset-inline-start: 0; }
+.keyword { position: absolute; inset-inline-start: 1.6rem; width: 5.2rem; text-align: center; }
+strong { font-weight: 500; }
+small { margin-inline-start: auto; color: var(--muted-foreground); font-weight: 400; text-align: end; }
 .citation { color: var(--muted-foreground); font-size: 0.85rem; font-weight: 400; }
-.keyword { text-align: center; }
 .fault { color: var(--bad); font-weight: 600; }
 .pending, legend small { color: light-dark(#855400, #f0c069); }
 

@@ -61,6 +61,7 @@ fn expect_on_one_line(tab: BrowserTab, target: Str) {
 
 // Closes the one notice that stays, which has to have this text.
 fn read_and_close(tab: BrowserTab, medium: Medium, text: Str) {
+  tab.hover(css("h1"))  // A passing notice would wait while the pointer is on it.
   wait(1m)
   expect tab.texts(css(".toast > span")) == [Text(text)]
   expect not tab.overflows_horizontally(css(".toast, .toast > span"))
@@ -202,7 +203,7 @@ test "each of many notices that were left open can still be read and closed" {
   Medium.phone.use_in(tab)
   wait(1m)
   for left in reverse 0..4 {
-    tab.click(css(".toast:first-child > button"))
+    tab.click(css(".toast:last-child > button"))
     wait(1s)
     expect tab.count(css(".toast")) == left
   }

@@ -14,7 +14,7 @@ pub view RequirementsTable() {
   live columns = [
     column("clause", "Clause", width: 90, cell_class: "card-top wrap"),
     column("feature", "Feature", cell_class: "card-top wrap"),
-    column("group", "Group", filter: true, width: 140),
+    column("group", "Group", filter: true, cell_class: "wrap"),
     column("sender", "Sender", options: keywords, cell_class: "wrap"),
     column("receiver", "Receiver", options: keywords, cell_class: "wrap"),
     column("needs", "Needs", cell_class: "wrap"),
