@@ -158,6 +158,28 @@ The brief leaves these open. They're this page's choices, which the owner has ac
   own number, as do two such groups. Once the draft has clauses, that's just its place, such as #2.
 - A group holds at most 12 features, since at worst the search doubles with each one.
 
+## Known limits
+
+REVIEWS.md has the input for most of these. Those of pasted quotes are under Importing a draft.
+
+- A form shows an imported name or note without its line breaks, and typing in that field saves it so.
+  "7" at the end of one line and "14" on the next become "714".
+- Importing the same sheet twice can withdraw a decision, if its Was names a feature that the sheet
+  also adds. The preview does show that.
+- Under Needs, Enter takes the first match, so typing TLS may add DTLS.
+- A notice stays after Undo has taken back what it says, and Escape doesn't close it.
+- A printed checklist names the roles only on its first page. A table that's printed while scrolled
+  down may have a blank stretch, but loses no rows.
+- The numbers that tell long names apart on the plugs, such as #2, are on no other screen.
+- Two ticked products that can't talk get no answer until both conform.
+- Any change, even a tick, takes away the button that downloads an unreadable profile, and Undo doesn't
+  bring it back.
+- If two tabs change the profile at the same instant, one change is lost.
+- If a group is deleted while a feature is being moved by keyboard, the feature may land in the group
+  that took its place.
+- With many decisions, a status click takes about 0.5 s for 240 features, and 2.7 s for 480. With 1,200
+  in essential groups, it takes 3 to 7 s, and opening Profile up to 10 s.
+
 ## The rules that it keeps
 
 These are **proved** for every draft and every series of decisions. The proofs cover the answers that
@@ -186,7 +208,7 @@ to finish.
 | Each feature appears exactly once per role in the checklist, with its status. | checklist.stet | Its clauses, hints and counts |
 | Each feature has exactly one row in the requirements table, with its name, its group and both statuses. Once any feature has a clause, each row has its feature's own. | requirements.stet | The page's own numbers, the Needs column and the CSV's last column |
 | A ticked product is called conforming just when it meets the definition above. | product.stet, document.stet | |
-| **These two products** tries just the features that are ticked for each role. It finds that they can talk just when both conform and they share a feature in every essential group. When two that conform can't, it finds just the essential groups in which they share nothing, in the table's order. Otherwise it finds just the products that don't conform. | trial.stet | That it keeps up with the ticks, the draft, Undo and other tabs |
+| **These two products** tries just the features that are ticked for each role. If any group is essential, it finds that they can talk just when both conform and they share a feature in every essential group. When two that conform can't, it finds just the essential groups in which they share nothing, in the table's order. Otherwise it finds just the products that don't conform. | trial.stet | That it keeps up with the ticks, the draft, Undo and other tabs |
 | Two ticked products get plugs if they share a feature in every essential group, or if both conform, and not otherwise. There are no plugs while no group is essential. | trial.stet | The line that takes their place |
 | A plug has every feature of its product, under that feature's group, and no other. A group on the plugs is marked just when it's essential and the two share nothing in it. | wiring.stet | That no feature is there twice, the order, the labels, and whether the plugs close |
 | An import makes up no decision. It withdraws one just when its feature has gone, or it can't stand with a newer one that's kept. The titles and ticks stay, and a new feature has no tick. | revision.stet | Reading the sheet, and that the new draft is what it says. Matching its rows to the open features, which settles whether a feature has gone and whose decisions and ticks it keeps |
@@ -203,8 +225,9 @@ experimental model of a page.
 - An import is made only from its preview. It puts in place just what was previewed, and only if the
   profile is still the same.
 - An edit of the draft or the titles is made only if both are still the ones that it started from.
-  That a form passes on the ones that it was opened on, and that their order counts, are only tested.
-- When such an edit calls for a notice, it's shown, with no time limit.
+  It's only tested that a form passes on the ones that it was opened on, that their order counts, and
+  that nothing else stops it.
+- When an edit of the draft calls for a notice, that's shown, with no time limit.
 - All yes-or-no questions go through one function, `workspace.confirm`. That it ignores a yes once
   another tab has changed the profile is only tested.
 
@@ -255,6 +278,9 @@ harder one.
 
 An import's preview runs that search once. Timed in the same way, it took at most 0.3 s for 240 rows,
 with no needs or with chains of them, and 0.6 s for 1,200 rows with no needs.
+
+Saving or deleting a feature, with its notice, took about 0.15 s for 240 features and 0.6 s for 1,200,
+with 240 decisions.
 
 Trying two products needs no search. With every feature ticked for both roles and drawn, a tick took
 about 25 ms for 240 features, and 0.1 s for 1,200. Opening Checklist took 0.3 s and 1.5 s.
