@@ -85,7 +85,7 @@ other column is ignored. Cells are trimmed, and blank rows are skipped.
 
 **Between tabs, a cell is quoted only if it begins with a quote, its closing quote ends the cell, and
 there's no tab between the two.** In any other cell, quotes are just quotes, as in a ditto mark or
-`"Shall" in the draft`. That leaves these limits, which a sheet with commas doesn't have:
+`"Shall" in the draft`. That leaves these limits:
 
 - A cell can't hold a tab. It's split there, and the cells after it move one column along.
 - A cell that really begins and ends with a quote, such as `"Legacy"`, loses them. To keep them, write
