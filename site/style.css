@@ -76,9 +76,10 @@ h2 { margin: 0; font-family: var(--font-heading); font-size: 1.25rem; }
 
 dialog, .alert, .toast { overflow-wrap: anywhere; }
 
-/* A long notice scrolls, and so does a pile of them. The padding leaves room for their shadows. */
+/* A long notice scrolls, and so does a pile of them. The padding is for their shadows, and lets clicks through. */
+.toasts:has(.toast) { box-sizing: content-box; margin: -0.75rem; padding: 0.75rem; overflow-y: auto; pointer-events: none; }
+.toast { pointer-events: auto; }
 .toast > span { max-height: 40dvh; overflow-y: auto; }
-.toasts:has(.toast) { box-sizing: content-box; margin: -0.75rem; padding: 0.75rem; overflow-y: auto; }
 
 /* Only the middle of an import's dialogs scrolls, so that their buttons stay in reach. */
 dialog.import { display: flex; flex-direction: column; gap: 0.75rem; width: 46rem; }

@@ -202,6 +202,13 @@ test "each of many notices that were left open can still be read and closed" {
 
   Medium.phone.use_in(tab)
   wait(1m)
+  oldest = tab.bounding_box(css(".toast:last-child"))
+  for _ in 0..4 {
+    tab.scroll_by(css(".toast:nth-child(2) > button"), 0.0, 50.0)
+  }
+
+  wait(1s)
+  expect tab.bounding_box(css(".toast:last-child")).y < oldest.y
   for left in reverse 0..4 {
     tab.click(css(".toast:last-child > button"))
     wait(1s)
