@@ -1,22 +1,16 @@
 import sim
-import test_tabs { BrowserTab, css, open_blank_tab, open_tab, role, wait }
-import ./helpers { status }
+import test_tabs { css, open_tab, role, wait }
+import ./helpers { open_profile_file, open_stored, status }
 import ./rules/generated { FeatureCount, any_document }
 
 with test_tabs
-
-fn choose_file(tab: BrowserTab, text: Str) {
-  tab.add_file("profile.json", "application/json", text.bytes)
-  tab.type(css("input[type=file]"), "profile.json")
-  wait(1s)
-}
 
 test "a saved file opens in another browser" {
   tab = open_tab("/")
   tab.click("CoAP: required for senders")
   tab.click("Save to a file")
   colleague = open_tab("/", browser: "colleague")
-  choose_file(colleague, tab.downloads()[0].text())
+  open_profile_file(colleague, tab.downloads()[0].text())
   expect status(colleague, "CBOR for senders") == "Required"
 }
 
@@ -30,11 +24,11 @@ const numbered_file = `{"title":"Barns","draft_title":"Farm Link","profile":{"dr
 
 test "clause numbers follow a file's order, through a reload and on to another browser" {
   tab = open_tab("/")
-  choose_file(tab, numbered_file)
+  open_profile_file(tab, numbered_file)
   tab.reload()
   tab.click("Save to a file")
   colleague = open_tab("/", browser: "colleague")
-  choose_file(colleague, tab.downloads()[0].text())
+  open_profile_file(colleague, tab.downloads()[0].text())
   colleague.click(role(:tab, "Checklist"))
   colleague.click("Download Markdown")
   markdown = colleague.downloads()[0].text()
@@ -49,9 +43,9 @@ test "clause numbers follow a file's order, through a reload and on to another b
 test "a file that isn't a profile, or contradicts itself, changes nothing" {
   tab = open_tab("/")
   sample = json.encode(Starter.cold_chain.document())
-  choose_file(tab, sample.replace(`"feature":"xml"`, `"feature":"tls"`))
+  open_profile_file(tab, sample.replace(`"feature":"xml"`, `"feature":"tls"`))
   expect tab.has_text(css(".toast"), "contradict each other")
-  choose_file(tab, "Dear committee,")
+  open_profile_file(tab, "Dear committee,")
   expect tab.count(css(".toast")) == 2 and tab.is_disabled("Undo")
 }
 
@@ -66,15 +60,13 @@ test "a file with a blank or repeated name isn't opened, and the page says why" 
     ("Farm Link", "", "A title is blank."),
   )
   tab = open_tab("/")
-  choose_file(tab, numbered_file.replace(was, now))
+  open_profile_file(tab, numbered_file.replace(was, now))
   expect tab.has_text(css(".toast"), "That file can’t be opened. {why}")
   expect tab.texts(css("h1")) == ["Cold Chain Profile"] and tab.is_disabled("Undo")
 }
 
 test "such a profile that's in the browser already is kept, with a warning until it's mended" {
-  tab = open_blank_tab()
-  tab.store(:local, "document", numbered_file.replace("CoAP", "http"))
-  tab.visit("/")
+  tab = open_stored(numbered_file.replace("CoAP", "http"))
   warning = "Two features are named “http”. Change that under Draft standard."
   expect tab.texts(css("h1")) == ["Barns"] and tab.is_visible(warning)
   tab.click(role(:tab, "Draft standard"))
@@ -90,7 +82,7 @@ test "no sample has a name that a file couldn't" {
 
 test "a file may list a need twice, or have a feature need itself" {
   tab = open_tab("/")
-  choose_file(tab, numbered_file.replace(`["10"]`, `["10","4","10"]`))
+  open_profile_file(tab, numbered_file.replace(`["10"]`, `["10","4","10"]`))
   expect status(tab, "CBOR for senders") == "Required"
   tab.click(role(:tab, "Draft standard"))
   tab.click("Edit CoAP")
@@ -127,9 +119,7 @@ test "a blank draft has something to say on every screen, and promises nothing" 
 }
 
 test "if what was saved can't be read, the page says that it's showing the sample" {
-  tab = open_blank_tab()
-  tab.store(:local, "document", "damaged")
-  tab.visit("/")
+  tab = open_stored("damaged")
   expect tab.has_text(role(:alert), "couldn’t be read")
 }
 
@@ -140,9 +130,7 @@ test "what couldn't be read can be downloaded exactly as it was kept, until the 
     "\u{feff} \{\r\n\t\"title\": \"\u{0}😀\\u00e9\r\n\n",
     numbered_file.replace(`"feature":"4"`, `"feature":"5"`),
   )
-  tab = open_blank_tab()
-  tab.store(:local, "document", kept)
-  tab.visit("/")
+  tab = open_stored(kept)
   tab.click("Download what was kept")
   expect tab.downloads().map(file => file.name) == ["unreadable-profile.json"]
   expect tab.downloads()[0].body == kept.bytes
@@ -155,9 +143,7 @@ test "what couldn't be read can be downloaded exactly as it was kept, until the 
 }
 
 test "the download has what's kept now, if another tab has damaged it since" {
-  tab = open_blank_tab()
-  tab.store(:local, "document", "damaged")
-  tab.visit("/")
+  tab = open_stored("damaged")
   tab.store(:local, "document", "damaged again")
   wait(1s)
   tab.click("Download what was kept")
@@ -180,7 +166,7 @@ test "a yes to replacing one profile doesn't replace another that a second tab h
   tab.click("New")
   tab.click("Blank draft")
   other = open_tab("/")
-  choose_file(other, numbered_file)
+  open_profile_file(other, numbered_file)
   other.click("Replace")
   wait(1s)
   expect tab.is_visible("Replace Cold Chain Profile?")
@@ -191,9 +177,7 @@ test "a yes to replacing one profile doesn't replace another that a second tab h
 }
 
 test "a profile with a repeated name isn't saved to a file that couldn't be opened again" {
-  tab = open_blank_tab()
-  tab.store(:local, "document", numbered_file.replace("CoAP", "http"))
-  tab.visit("/")
+  tab = open_stored(numbered_file.replace("CoAP", "http"))
   tab.click("Save to a file")
   expect tab.downloads().is_empty()
   expect tab.has_text(css(".toast"), "Nothing was saved")
@@ -213,13 +197,11 @@ test "any file that's saved opens as it was, and a well-named profile is always 
     text = text.replace(json.encode(was), json.encode(sim.one_of(names + [" "])))
   }
 
-  tab = open_blank_tab()
-  tab.store(:local, "document", text)
-  tab.visit("/")
+  tab = open_stored(text)
   tab.click("Save to a file")
   if tab.downloads().first() is some(file) {
     colleague = open_tab("/", browser: "colleague")
-    choose_file(colleague, file.text())
+    open_profile_file(colleague, file.text())
     expect colleague.stored(:local, "document") == text
   } else {
     expect is_misnamed and tab.has_text(css(".toast"), "Nothing was saved")
@@ -238,7 +220,7 @@ test "a file with a key that the format doesn't have is refused, and the key is 
     (`"needs":["a"]`, `"need":["a"],"need":["b"]`, "need"),
   )
   tab = open_tab("/")
-  choose_file(tab, exi_file.replace(was, now))
+  open_profile_file(tab, exi_file.replace(was, now))
   expect tab.texts(css("h1")) == ["Cold Chain Profile"] and tab.is_disabled("Undo")
   expect tab.has_text(css(".toast"), "“{key}”")
 }
@@ -253,14 +235,12 @@ test "a file may leave out a key that has a default, give null for an empty one,
     (`{"title"`, "\u{feff}\{\"title\""),
   )
   tab = open_tab("/")
-  choose_file(tab, exi_file.replace(was, now))
+  open_profile_file(tab, exi_file.replace(was, now))
   expect tab.texts(css("h1")) == ["T"] and tab.texts(css(".needs")) == ["needs XML"]
 }
 
 test "a profile that the browser keeps is loaded whatever other keys it has" {
-  tab = open_blank_tab()
-  tab.store(:local, "document", exi_file.replace(`"needs"`, `"need"`))
-  tab.visit("/")
+  tab = open_stored(exi_file.replace(`"needs"`, `"need"`))
   expect tab.texts(css("h1")) == ["T"] and tab.count(role(:alert)) == 0
 }
 
@@ -304,14 +284,14 @@ test "any key that's added or misspelled, at any depth, is refused by name" (
   }
 
   tab = open_tab("/")
-  choose_file(tab, file.json())
+  open_profile_file(tab, file.json())
   expect tab.stored(:local, "document") is none
   expect tab.has_text(css(".toast"), "“{stray}”")
 }
 
 test "a need that a file lists twice is named once, and a feature never needs itself" {
   tab = open_tab("/")
-  choose_file(tab, exi_file.replace(`["a"]`, `["b","a","a"]`))
+  open_profile_file(tab, exi_file.replace(`["a"]`, `["b","a","a"]`))
   expect tab.texts(css(".needs")) == ["needs XML"]
   tab.click(role(:tab, "Draft standard"))
   expect tab.texts(css(".line small")) == ["needs XML"]
@@ -349,9 +329,7 @@ test "the draft is downloaded with its own clauses, and never the page's numbers
 
 test "a draft with a blank or repeated name isn't downloaded, since it wouldn't come back" {
   (was, now) = each(("CoAP", " "), ("CoAP", "http"), ("Encoding", ""), ("Encoding", "transport"))
-  tab = open_blank_tab()
-  tab.store(:local, "document", numbered_file.replace(was, now))
-  tab.visit("/")
+  tab = open_stored(numbered_file.replace(was, now))
   tab.click(role(:tab, "Draft standard"))
   tab.click("Download draft")
   expect tab.downloads().is_empty() and tab.has_text(css(".toast"), "Nothing was downloaded")

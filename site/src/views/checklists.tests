@@ -1,15 +1,9 @@
 import test_tabs { BrowserTab, css, open_tab, role }
-import ../helpers { open_document }
+import ../helpers { open_checklist, open_document }
 import ../rules/generated { FeatureCount, any_document }
 import ../rules/model { model_table, on_one_line }
 
 with test_tabs
-
-fn open_checklist() -> BrowserTab {
-  tab = open_tab("/")
-  tab.click(role(:tab, "Checklist"))
-  tab
-}
 
 fn marked(tab: BrowserTab, whose: Str, status: Str) -> List<Text> {
   tab.texts(css(".role-{whose} .is-{status} + strong"))

@@ -1,7 +1,7 @@
 // A dialog may stay open for as long as it likes, while another tab changes the document.
 import json
 import test_tabs { BrowserTab, css, role, wait }
-import ../helpers { open_document }
+import ../helpers { open_document, preview_cells }
 import ../rules/document { Document, Tick }
 import ../rules/draft { Draft, Feature, Group }
 import ../rules/profile { Decision }
@@ -64,12 +64,7 @@ fn Dialog.open(self, tab: BrowserTab) {
       tab.click("New")
       tab.click("Blank draft")
     }
-    :preview => {
-      tab.click(role(:tab, "Draft standard"))
-      tab.click("Import draft")
-      tab.type("Or paste cells", "Group,Feature\nTimestamps,Uptime")
-      tab.click("Preview")
-    }
+    :preview => preview_cells(tab, "Group,Feature\nTimestamps,Uptime")
   }
 }
 

@@ -1,13 +1,7 @@
 import test_tabs { BrowserTab, css, open_tab, role, wait }
-import ../helpers { add_need, status }
+import ../helpers { add_need, open_draft, status }
 
 with test_tabs
-
-fn open_draft() -> BrowserTab {
-  tab = open_tab("/")
-  tab.click(role(:tab, "Draft standard"))
-  tab
-}
 
 fn expect_stopped(tab: BrowserTab, theirs: Text?) {
   expect tab.has_text(role(:alert), "Another tab has changed this")

@@ -1,28 +1,9 @@
 import test_tabs { BrowserTab, css, open_tab, role, wait }
-import ../helpers { open_document, status }
-import ../samples { Starter }
+import ../helpers {
+  add_need, import_cells, open_draft, open_profile_file, preview_cells, preview_file, status,
+}
 
 with test_tabs
-
-fn open_draft(starter: Starter, browser: Str = "tab") -> BrowserTab {
-  tab = open_document(starter.document(), browser: browser)
-  tab.click(role(:tab, "Draft standard"))
-  tab
-}
-
-fn paste(tab: BrowserTab, cells: Str) {
-  tab.click(role(:tab, "Draft standard"))
-  tab.click("Import draft")
-  tab.paste("Or paste cells", cells)
-  tab.click("Preview")
-}
-
-fn choose_file(tab: BrowserTab, bytes: [u8]) {
-  tab.click("Import draft")
-  tab.add_file("draft.csv", "text/csv", bytes)
-  tab.type(css("dialog input[type=file]"), "draft.csv")
-  wait(1s)
-}
 
 fn download(tab: BrowserTab, button: Str) -> Text {
   tab.click(button)
@@ -56,8 +37,8 @@ fn expect_first_clauses(tab: BrowserTab) {
 }
 
 test "a sheet fills a blank draft, and its clauses outlast a reload and a file" {
-  tab = open_draft(:blank)
-  choose_file(tab, first_sheet)
+  tab = open_draft(starter: :blank)
+  preview_file(tab, first_sheet)
   expect previewed(tab) == [
     "No decision is withdrawn.",
     "Groups added (3)",
@@ -86,17 +67,15 @@ test "a sheet fills a blank draft, and its clauses outlast a reload and a file" 
   expect_first_clauses(tab)
 
   colleague = open_tab("/", browser: "colleague")
-  colleague.add_file("profile.json", "application/json", download(tab, "Save to a file").bytes)
-  colleague.type(css("input[type=file]"), "profile.json")
-  wait(1s)
+  open_profile_file(colleague, download(tab, "Save to a file"))
   expect_first_clauses(colleague)
 }
 
 test "a faulty sheet changes nothing, and can be mended where it was pasted" {
-  tab = open_draft(:cold_chain)
+  tab = open_draft(starter: :cold_chain)
   before = tab.stored(:local, "document")
   sheet = "Group,Feature,Needs,Essential group\nEncoding,JSON,,yes\nEncoding,json,,\n,,,\nEncoding,EXI,XLM,no"
-  paste(tab, sheet)
+  preview_cells(tab, sheet)
   expect tab.texts(css(".problems li")) == [
     "Row 3: It repeats “JSON” under Feature, from row 2.",
     "Row 5: It disagrees with an earlier row on whether “Encoding” is essential.",
@@ -113,10 +92,10 @@ test "a faulty sheet changes nothing, and can be mended where it was pasted" {
 }
 
 test "a file that isn't UTF-8 is refused" {
-  tab = open_draft(:cold_chain)
+  tab = open_draft(starter: :cold_chain)
   var bytes = concat(["Group,Feature\nG,D"])
   bytes.push(0xe9)
-  choose_file(tab, bytes)
+  preview_file(tab, bytes)
   expect tab.has_text(css(".problems"), "can’t be read as UTF-8") and not tab.is_visible("Confirm")
 }
 
@@ -131,9 +110,8 @@ const second_sheet = """
   """
 
 fn decided_on_first_sheet() -> BrowserTab {
-  tab = open_draft(:blank)
-  paste(tab, first_sheet)
-  tab.click("Confirm")
+  tab = open_draft(starter: :blank)
+  import_cells(tab, first_sheet)
   tab.click(role(:tab, "Profile"))
   tab.click("MQTT, v5: required for senders")
   tab.click("XML: forbidden for senders")
@@ -147,7 +125,7 @@ fn decided_on_first_sheet() -> BrowserTab {
 test "a revision's preview says all that would change, and Cancel changes nothing" {
   tab = decided_on_first_sheet()
   before = tab.stored(:local, "document")
-  paste(tab, second_sheet)
+  preview_cells(tab, second_sheet)
   expect previewed(tab) == [
     "Decisions withdrawn (2)",
     "“MQTT, v5 required for senders”, since it clashes with the newer “XML forbidden for senders”: MQTT, v5 would depend on XML.",
@@ -176,8 +154,7 @@ test "a revision's preview says all that would change, and Cancel changes nothin
 test "a revision keeps clauses, decisions and ticks, and is one step for Undo" {
   tab = decided_on_first_sheet()
   before = tab.stored(:local, "document")
-  paste(tab, second_sheet)
-  tab.click("Confirm")
+  import_cells(tab, second_sheet)
   expect tab.texts(css(".board .badge")) == ["Essential", "Essential", "Not essential"]
   tab.click(role(:tab, "Requirements"))
   expect tab.texts(css("tbody strong")) == ["JSON", "XML", "CBOR", "HTTPS", "MQTT, v5", "TLS 1.3"]
@@ -187,7 +164,7 @@ test "a revision keeps clauses, decisions and ticks, and is one step for Undo" {
   expect tab.texts(css(".role-receiver .is-required + strong")) == ["HTTPS", "TLS 1.3"]
   expect tab.is_checked("Sender MAY have TLS 1.3")
 
-  paste(tab, second_sheet)
+  preview_cells(tab, second_sheet)
   expect tab.is_visible("No changes") and not tab.is_visible("Confirm")
   tab.click("Close")
   tab.click("Undo")
@@ -195,8 +172,8 @@ test "a revision keeps clauses, decisions and ticks, and is one step for Undo" {
 }
 
 test "a download says No changes, and fills a blank draft with the same, whatever its names" {
-  tab = open_draft(:invoices)
-  choose_file(tab, download(tab, "Download draft"))
+  tab = open_draft(starter: :invoices)
+  preview_file(tab, download(tab, "Download draft"))
   expect tab.is_visible("No changes")
   tab.click("Close")
   tab.click(role(:tab, "Requirements"))
@@ -212,19 +189,18 @@ test "a download says No changes, and fills a blank draft with the same, whateve
     tab.type("Name", name)
     tab.click("Save")
     tab.click("Edit UBL")
-    tab.type("Needs", name)
-    tab.click(role(:option, name))
+    add_need(tab, name)
     tab.click("Save")
   }
 
   file = download(tab, "Download draft")
   expect file.ends_with(",Later,no,,,\r\n")
-  choose_file(tab, file)
+  preview_file(tab, file)
   expect tab.is_visible("No changes")
   tab.click("Close")
 
-  blank = open_draft(:blank, browser: "colleague")
-  choose_file(blank, file)
+  blank = open_draft(starter: :blank, browser: "colleague")
+  preview_file(blank, file)
   blank.click("Confirm")
   expect blank.texts(css(".line"))[0] == `UBL needs =1+1 and Débit; "net"`
   expect blank.texts(css(".board section")) == tab.texts(css(".board section"))
@@ -232,9 +208,9 @@ test "a download says No changes, and fills a blank draft with the same, whateve
 }
 
 test "new needs are judged on the finished draft, and not one at a time" {
-  tab = open_draft(:cold_chain)
+  tab = open_draft(starter: :cold_chain)
   file = download(tab, "Download draft")
-  choose_file(tab, file.replace("MQTT,TLS 1.3", "MQTT,XML").replace("alarms,MQTT", "alarms,HTTPS"))
+  preview_file(tab, file.replace("MQTT,TLS 1.3", "MQTT,XML").replace("alarms,MQTT", "alarms,HTTPS"))
   expect previewed(tab)[0] == "No decision is withdrawn."
   tab.click("Confirm")
   tab.click(role(:tab, "Profile"))
@@ -253,8 +229,8 @@ fn with_alarms_renamed(file: Str) -> Text {
 }
 
 test "a renamed feature keeps its decisions, and a new one of its old name has none" {
-  tab = open_draft(:cold_chain)
-  choose_file(tab, with_alarms_renamed(download(tab, "Download draft")))
+  tab = open_draft(starter: :cold_chain)
+  preview_file(tab, with_alarms_renamed(download(tab, "Download draft")))
   expect previewed(tab)[0] == "No decision is withdrawn."
   tab.click("Confirm")
   tab.click(role(:tab, "Profile"))
@@ -264,8 +240,8 @@ test "a renamed feature keeps its decisions, and a new one of its old name has n
 }
 
 test "nothing is imported once another tab has changed the profile, until it's previewed again" {
-  tab = open_draft(:cold_chain)
-  paste(tab, with_alarms_renamed(download(tab, "Download draft")))
+  tab = open_draft(starter: :cold_chain)
+  preview_cells(tab, with_alarms_renamed(download(tab, "Download draft")))
   other = open_tab("/")
   other.click("JSON: required for senders")
   theirs = other.stored(:local, "document")
@@ -285,7 +261,7 @@ test "the verdict afterward comes with the warning that the import would bring" 
   tab = open_tab("/")
   tab.click("JSON: required for senders")
   tab.click("Uptime: forbidden for receivers")
-  paste(tab, "Group,Feature,Needs\nEncoding,JSON,Uptime\n,Uptime")
+  preview_cells(tab, "Group,Feature,Needs\nEncoding,JSON,Uptime\n,Uptime")
   expect tab.texts(css(".afterward p")) == [
     "No receiver can conform to this profile as it stands.",
     "Senders must have JSON and Uptime, which receivers must not have.",
@@ -299,9 +275,9 @@ fn large_sheet(group_of: fn(Int) -> Int) -> Text {
 
 test "240 pasted rows can be confirmed on a phone, and two full groups can exchange features" {
   set_time_limit(120s)
-  tab = open_draft(:blank)
+  tab = open_draft(starter: :blank)
   tab.resize(390, 700)
-  paste(tab, large_sheet(at => at / 12))
+  preview_cells(tab, large_sheet(at => at / 12))
   expect tab.texts(css("summary")) == ["Groups added (20)", "Features added (240)"]
   tab.click(css("summary", text: "Features added (240)"))
   expect tab.is_visible("Feature 239") and not tab.overflows_horizontally(css(".scroll"))
@@ -314,7 +290,7 @@ test "240 pasted rows can be confirmed on a phone, and two full groups can excha
   tab.click("Confirm")
   tab.click(role(:tab, "Profile"))
   tab.click("Feature 0: required for senders")
-  paste(tab, large_sheet(at => if at == 0 { 19 } else if at == 239 { 0 } else { at / 12 }))
+  preview_cells(tab, large_sheet(at => if at == 0 { 19 } else if at == 239 { 0 } else { at / 12 }))
   expect previewed(tab)[..5].join(" | ")
     == "No decision is withdrawn. | Features changed (2) | "
       + "Feature 0 Group: Group 0 → Group 19 | Feature 239 Group: Group 19 → Group 0 | "

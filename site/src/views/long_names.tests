@@ -1,6 +1,6 @@
 // However long a name is, it hides no part of the table, a checklist or a notice.
 import test_tabs { BrowserTab, css, role, wait }
-import ../helpers { add_need, import_sheet, open_document }
+import ../helpers { add_need, import_cells, open_document }
 import ../rules/document { Document, Tick }
 import ../rules/draft { Draft, Feature, Group }
 import ../rules/profile { Decision, Profile }
@@ -81,7 +81,7 @@ fn for_both_roles(status: Str, names: Str) -> Text {
 
 fn open_ciphers() -> BrowserTab {
   tab = open_document(Starter.blank.document())
-  import_sheet(tab, """
+  import_cells(tab, """
     Group,Feature,Clause,Needs
     Ciphers,{cipher},9.1,
     Ciphers,ChaCha20,9.2,

@@ -1,14 +1,8 @@
 // What the editor is told after saving or deleting in a form.
-import test_tabs { BrowserTab, css, open_tab, role, wait }
-import ../helpers { add_need }
+import test_tabs { BrowserTab, css, wait }
+import ../helpers { add_need, open_draft }
 
 with test_tabs
-
-fn open_draft() -> BrowserTab {
-  tab = open_tab("/")
-  tab.click(role(:tab, "Draft standard"))
-  tab
-}
 
 // Returns the notices that haven't gone by themselves.
 fn lasting_notices(tab: BrowserTab) -> List<Text> {

@@ -1,6 +1,6 @@
 import sim
 import test_tabs { BrowserTab, css, open_tab, role, wait }
-import ../helpers { import_sheet, open_document }
+import ../helpers { import_cells, open_checklist, open_document }
 import ../rules/document { Tick }
 import ../rules/generated { FeatureCount, any_feature, any_ticked_document }
 import ../rules/model { in_words, model_ticked, model_unshared, on_one_line }
@@ -17,12 +17,6 @@ const nothing_to_check =
 
 const tick_both =
   "Tick the sender’s and the receiver’s features above, to see whether the two can talk."
-
-fn open_checklist() -> BrowserTab {
-  tab = open_tab("/")
-  tab.click(role(:tab, "Checklist"))
-  tab
-}
 
 fn toggle(tab: BrowserTab, whose: Role, names: [Text]) {
   for name in names {
@@ -49,7 +43,7 @@ fn expect_apart(tab: BrowserTab, groups: List<Text>) {
   expect tab.texts(css(".trial .apart .band.broken")) == groups
 }
 
-// The ticket's first case.
+// Both conform, and they share nothing in Encoding or Transport.
 fn tick_cold_chain_pair(tab: BrowserTab) {
   for whose in Role.all {
     toggle(tab, whose, ["TLS 1.3", "Certificates", "Unix time", "Batches", "Offline backlog"])
@@ -181,13 +175,14 @@ fn toggle_essential(tab: BrowserTab, group: Str) {
 
 fn open_with_extras() -> BrowserTab {
   tab = open_document(Starter.blank.document())
-  import_sheet(tab, """
+  import_cells(tab, """
     Group,Feature,Essential group
     Encoding,JSON,yes
     Encoding,XML,
     Extras,Receipts,no
     Extras,Batches,
     """)
+  tab.click(role(:tab, "Checklist"))
   toggle(tab, :sender, ["JSON", "XML", "Receipts"])
   toggle(tab, :receiver, ["JSON", "Batches"])
   tab
@@ -224,12 +219,12 @@ test "an open panel follows another tab's changes to the draft, even to its orde
   toggle(tab, :sender, ["JSON"])
   expect_apart(tab, ["Encoding", "Extras"])
   other = open_tab("/")
-  import_sheet(other, "Group,Feature\nExtras,Receipts\n,Batches\nEncoding,JSON\n,XML")
+  import_cells(other, "Group,Feature\nExtras,Receipts\n,Batches\nEncoding,JSON\n,XML")
   wait(1s)
   expect_apart(tab, ["Extras", "Encoding"])
   expect pins(tab) == ["Receipts", "XML"]
 
-  import_sheet(other, "Group,Feature,Was\nSyntax,JSON,\n,EXI,XML")
+  import_cells(other, "Group,Feature,Was\nSyntax,JSON,\n,EXI,XML")
   wait(1s)
   expect_apart(tab, ["Syntax"])
   expect pins(tab) == ["EXI"] and sockets(tab) == ["JSON"]
@@ -242,7 +237,8 @@ const twelve: List<Text> = [
 
 test "a full group's names can all be read on a phone" {
   tab = open_document(Starter.blank.document())
-  import_sheet(tab, "Group,Feature\nEncoding,{twelve.join("\n,")}")
+  import_cells(tab, "Group,Feature\nEncoding,{twelve.join("\n,")}")
+  tab.click(role(:tab, "Checklist"))
   tab.resize(each(390, 360), 800)
   toggle(tab, :sender, twelve[..6])
   toggle(tab, :receiver, twelve[6..])
