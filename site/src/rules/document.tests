@@ -1,11 +1,10 @@
 import ./draft { Draft, Group }
-import ./fixtures { add, order, small_profile }
+import ./fixtures { add, document_of, order, small_profile, undecided }
 import ./generated { FeatureCount, any_document }
-import ./standard { Standard }
 
 test "a document reads back from JSON, unless its decisions couldn't have been made" {
   profile = small_profile([(:sender, :required, "alarms"), (:sender, :forbidden, "json")])
-  document = Document { title: "Barns", draft_title: "Farm Link", profile }
+  document = document_of(profile)
   text = json.encode(document)
   opened = json.decode<Document>(text)
   expect opened == document
@@ -28,7 +27,7 @@ fn laid_out(groups: [Str], features: [Str]) -> Document {
   var draft = Draft()
   for name in groups { draft.put_group(name, Group { name }) }
   for id in features { add(edit draft, "full", id) }
-  Document { title: "Barns", draft_title: "Farm Link", profile: Profile(Standard(draft)) }
+  undecided(draft)
 }
 
 test "documents aren't the same if their clause numbers differ" {

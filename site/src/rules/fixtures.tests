@@ -1,6 +1,10 @@
-// Drafts and profiles for the tests of the rules.
-import ./draft { Draft, Feature, Group }
+// Drafts, profiles and documents for the tests of the rules.
+import ./document { Document }
+import ./draft { Draft, Feature, FeatureId, Group }
 import ./profile { Decision, Profile, Role, Status }
+import ./revision { Revision }
+import ./search { Pair }
+import ./sheet { read_sheet }
 import ./standard { Standard }
 
 pub fn add(edit draft: Draft, group: Str, id: Str, needs: List<Text> = []) {
@@ -40,4 +44,20 @@ pub type Known = json | cbor | http | coap | alarms
 
 pub fn generated_profile(choices: [(Role, Status, Known)]) -> Profile {
   small_profile(choices.map(((role, status, known)) => (role, status, known.name)))
+}
+
+pub fn document_of(profile: Profile) -> Document {
+  Document { title: "Barns", draft_title: "Farm Link", profile }
+}
+
+// Returns a document that has this draft, and no decisions.
+pub fn undecided(draft: Draft) -> Document { document_of(Profile(Standard(draft))) }
+
+// Makes the decisions on the small draft, and then imports the sheet.
+pub fn small_revision(decisions: [(Role, Status, Str)], sheet: Str) -> Revision {
+  Revision(document_of(small_profile(decisions)), read_sheet(sheet))
+}
+
+pub fn pair_of(sender: List<FeatureId>, receiver: List<FeatureId>) -> Pair {
+  Pair { sender: Set.of(sender), receiver: Set.of(receiver) }
 }

@@ -1,4 +1,4 @@
-import ./fixtures { small_profile }
+import ./fixtures { document_of, small_profile }
 import ./generated { FeatureCount, any_document, any_lopsided_document }
 import ./model { keyword, model_table, model_warnings, needs_of, on_one_line }
 
@@ -6,7 +6,7 @@ expect escaped("A|B\n<i>*") == `A\|B \<i>\*`
 
 test "the document has the verdict, the table and both checklists" {
   profile = small_profile([(:sender, :required, "coap"), (:receiver, :forbidden, "json")])
-  text = to_markdown(Document { title: "Barns", draft_title: "Farm Link", profile })
+  text = to_markdown(document_of(profile))
   expect text.starts_with("# Barns\n\nA profile of Farm Link.\n\n> Two conforming products could")
   expect text.contains("nothing in common in Transport.\n")
   expect text.lines().filter(line => line.starts_with("| §")) == [

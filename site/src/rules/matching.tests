@@ -1,19 +1,15 @@
 import json
 import sim
 import ./document { Tick }
-import ./fixtures { small_profile }
+import ./fixtures { small_profile, undecided }
 import ./generated { FeatureCount, any_document }
 import ./profile { Profile }
 import ./sheet { draft_csv, read_sheet }
 import ./model_sheet { any_sheet, outline_of }
 import ./standard { Standard }
 
-fn holding(draft: Draft) -> Document {
-  Document { title: "Barns", draft_title: "Farm Link", profile: Profile(Standard(draft)) }
-}
-
 fn revised(text: Str) -> Draft {
-  revised_draft(holding(small_profile([]).standard.draft), read_sheet(text))
+  revised_draft(undecided(small_profile([]).standard.draft), read_sheet(text))
 }
 
 test "Was comes first, then a row's own name, unless a Was has taken that" {
@@ -23,7 +19,7 @@ test "Was comes first, then a row's own name, unless a Was has taken that" {
 }
 
 test "a column that's left out is kept, and an empty cell clears" {
-  first = holding(revised("Group,Feature,Clause,Note,Needs\nExtras,A,1,n,B; C; A; B\n,B\n,C"))
+  first = undecided(revised("Group,Feature,Clause,Note,Needs\nExtras,A,1,n,B; C; A; B\n,B\n,C"))
   kept = revised_draft(first, read_sheet("Group,Feature\nEXTRAS,A\n,B"))
   expect kept.features["a"]
     == Feature { name: "A", group: "extras", note: "n", needs: ["b"], clause: "1" }
@@ -34,7 +30,7 @@ test "a column that's left out is kept, and an empty cell clears" {
 }
 
 test "a new feature doesn't get the tick of one that was deleted" {
-  document = Document { ..holding(Draft()), ticks: [Tick { role: :sender, feature: "tls" }] }
+  document = Document { ..undecided(Draft()), ticks: [Tick { role: :sender, feature: "tls" }] }
   draft = revised_draft(document, read_sheet("Group,Feature\nG,TLS"))
   expect Document { ..document, profile: Profile(Standard(draft)) }.ticked(:sender).is_empty()
 }
@@ -45,7 +41,7 @@ test "an import mends a kept draft whose names are blank or repeated" {
     .replace("HTTP", " ")
     .replace("Transport", "ENCODING")
   sheet = read_sheet("Group,Feature\nEncoding,JSON\n,COAP")
-  draft = revised_draft(holding(json.decode<Draft>(kept)), sheet)
+  draft = revised_draft(undecided(json.decode<Draft>(kept)), sheet)
   expect draft.names(draft.in_order()) == ["JSON", "COAP"] and draft.groups.size == 1
 }
 
@@ -84,6 +80,6 @@ test "importing a download changes nothing, whatever its names, clauses and note
 
   file = draft_csv(draft)
   for text in [file, file.replace("\r\n", "\n").replace("\r", "\n")] {
-    expect holding(revised_draft(holding(draft), read_sheet(text))).is_same_as(holding(draft))
+    expect undecided(revised_draft(undecided(draft), read_sheet(text))).is_same_as(undecided(draft))
   }
 }

@@ -1,4 +1,4 @@
-// Sheets that revise a draft in any way, and a plain model of what the ticket says they do.
+// Sheets that revise a draft in any way, and a plain model of what README.md says they do.
 import csv
 import sim
 import ./draft { Draft, FeatureId }

@@ -1,13 +1,12 @@
-import ./document { Document }
-import ./fixtures { small_profile }
+import ./fixtures { small_revision }
 import ./generated { FeatureCount, any_document }
 import ./model_sheet { any_sheet }
+import ./profile { Status }
 import ./sheet { read_sheet }
 
-fn revising(text: Str) -> Revision {
-  profile = small_profile([(:sender, :forbidden, "json"), (:sender, :required, "http")])
-  Revision(Document { title: "Barns", draft_title: "Farm Link", profile }, read_sheet(text))
-}
+const decisions: List<(Role, Status, Str)> = [
+  (:sender, :forbidden, "json"), (:sender, :required, "http"),
+]
 
 fn line(entry: Entry) -> Text {
   details =
@@ -20,7 +19,7 @@ fn lines(revision: Revision) -> List<Text> {
 }
 
 test "each kind of change is given with its before and after" {
-  revision = revising("""
+  revision = small_revision(decisions, """
     Group,Essential group,Feature,Was,Clause,Needs,Note
     TRANSPORT,,HTTP,,2,Text,Plain
     ,,COAP,,,CBOR
@@ -59,7 +58,7 @@ test "a change of order alone is a change" {
       "The order of the groups changes, and that of the features.",
     ),
   )
-  revision = revising("Group,Feature\n{rows}")
+  revision = small_revision(decisions, "Group,Feature\n{rows}")
   expect lines(revision) == [] and not revision.changes_nothing()
   expect order_sentence(revision) == sentence
 }

@@ -1,24 +1,14 @@
 import json
 import ./file_keys { key_problem }
-import ./fixtures { small_profile }
+import ./fixtures { small_revision }
 import ./generated { FeatureCount, any_document }
 import ./model_sheet { any_sheet }
 import ./sheet { read_sheet }
 
 expect not is_reordered(["a", "b", "c"], ["x", "a", "c"]) and is_reordered(["a", "b"], ["b", "a"])
 
-fn revising(decisions: [(Role, profile.Status, Str)], text: Str) -> Revision {
-  document = Document {
-    title: "Barns",
-    draft_title: "Farm Link",
-    profile: small_profile(decisions),
-  }
-
-  Revision(document, read_sheet(text))
-}
-
 test "a decision that's withdrawn takes no older one with it, and is never given as a reason" {
-  revision = revising(
+  revision = small_revision(
     [
       (:sender, :forbidden, "json"), (:sender, :required, "http"), (:sender, :forbidden, "cbor"),
       (:receiver, :required, "alarms"),

@@ -1,16 +1,12 @@
 import ./draft { Draft, Group }
-import ./fixtures { small_draft, small_profile }
+import ./fixtures { document_of, pair_of, small_draft, small_profile }
 import ./profile { Profile, Status }
 import ./standard { Standard }
 
 fn ticking(profile: Profile, sender: [Str], receiver: [Str]) -> Document {
   ticks = sender.map(feature => Tick { role: :sender, feature })
     + receiver.map(feature => Tick { role: :receiver, feature })
-  Document { title: "Barns", draft_title: "Farm Link", profile, ticks }
-}
-
-fn pair_of(sender: List<FeatureId>, receiver: List<FeatureId>) -> Pair {
-  Pair { sender: Set.of(sender), receiver: Set.of(receiver) }
+  Document { ..document_of(profile), ticks }
 }
 
 test "two products keep what they could do without, and extras needn't be shared" {

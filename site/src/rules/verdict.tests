@@ -1,12 +1,8 @@
 import ./draft { Draft, Group }
-import ./fixtures { add, small_profile }
+import ./fixtures { add, pair_of, small_profile }
 import ./profile { Decision, Status }
 import ./search { trimmed }
 import ./standard { Standard }
-
-fn pair_of(sender: List<Text>, receiver: List<Text>) -> Pair {
-  Pair { sender: Set.of(sender), receiver: Set.of(receiver) }
-}
 
 fn open_groups(profile: Profile) -> List<GroupId> {
   verdict = judge(profile)
