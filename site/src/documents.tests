@@ -1,5 +1,5 @@
 import sim
-import test_tabs { css, open_tab, role, wait }
+import test_tabs { css, open_tab, role }
 import ./helpers { open_profile_file, open_stored, status }
 import ./rules/generated { FeatureCount, any_document }
 
@@ -16,7 +16,7 @@ test "a saved file opens in another browser" {
 
 // This is written out, so that it also stands for the files that people have already. JavaScript
 // would sort its ids.
-const numbered_file = `{"title":"Barns","draft_title":"Farm Link","profile":{"draft":{`
+pub const numbered_file = `{"title":"Barns","draft_title":"Farm Link","profile":{"draft":{`
   + `"groups":{"2":{"name":"Transport"},"1":{"name":"Encoding","is_essential":true}},`
   + `"features":{"30":{"name":"HTTP","group":"2"},"20":{"name":"JSON","group":"1"},`
   + `"4":{"name":"CoAP","group":"2","needs":["10"]},"10":{"name":"CBOR","group":"1"}}},`
@@ -142,14 +142,6 @@ test "what couldn't be read can be downloaded exactly as it was kept, until the 
   expect tab.stored(:local, "document.unread") == kept
 }
 
-test "the download has what's kept now, if another tab has damaged it since" {
-  tab = open_stored("damaged")
-  tab.store(:local, "document", "damaged again")
-  wait(1s)
-  tab.click("Download what was kept")
-  expect tab.downloads()[0].text() == "damaged again"
-}
-
 test "every screen survives having its whole document swapped by Undo" {
   tab = open_tab("/")
   tab.click("New")
@@ -158,22 +150,6 @@ test "every screen survives having its whole document swapped by Undo" {
   expect tab.has_text(css("main"), "EDIFACT")
   tab.click("Undo")
   expect tab.has_text(css("main"), "CBOR") and not tab.has_text(css("main"), "EDIFACT")
-}
-
-test "a yes to replacing one profile doesn't replace another that a second tab has opened" {
-  tab = open_tab("/")
-  tab.click("JSON: required for senders")
-  tab.click("New")
-  tab.click("Blank draft")
-  other = open_tab("/")
-  open_profile_file(other, numbered_file)
-  other.click("Replace")
-  wait(1s)
-  expect tab.is_visible("Replace Cold Chain Profile?")
-  tab.click("Replace")
-  wait(1s)
-  expect other.texts(css("h1")) == ["Barns"]
-  expect tab.has_text(css(".toast"), "Another tab has changed the profile")
 }
 
 test "a profile with a repeated name isn't saved to a file that couldn't be opened again" {

@@ -45,6 +45,12 @@ pub fn add_need(tab: BrowserTab, name: Str) {
   tab.click(role(:option, name))
 }
 
+// Presses a button, and returns the text of the file that it downloads.
+pub fn download(tab: BrowserTab, button: Str) -> Text {
+  tab.click(button)
+  tab.downloads().last()?.text() else panic("there's a download")
+}
+
 // Gives the toolbar's Open a file that has this text.
 pub fn open_profile_file(tab: BrowserTab, text: Str) {
   tab.add_file("profile.json", "application/json", text.bytes)

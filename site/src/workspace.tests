@@ -1,4 +1,4 @@
-import test_tabs { css, open_tab, wait }
+import test_tabs { css, open_tab }
 import ./helpers { status }
 
 with test_tabs
@@ -48,16 +48,4 @@ test "a decision is one step for Undo, even if it's made twice" {
   expect status(tab, "CBOR for senders") == "Optional"
   tab.press("ctrl+shift+z")
   expect status(tab, "CBOR for senders") == "Required"
-}
-
-test "neither Undo nor an old question can erase another tab's work" {
-  tab = open_tab("/")
-  tab.click("JSON: required for senders")
-  tab.click("TLS 1.3: forbidden for receivers")
-  other = open_tab("/")
-  other.click("HTTPS: required for receivers")
-  wait(1s)
-  tab.click("Go ahead")
-  expect tab.has_text(css(".toast"), "Another tab has changed the profile")
-  expect status(tab, "HTTPS for receivers") == "Required" and tab.is_disabled("Undo")
 }

@@ -1,15 +1,7 @@
-import test_tabs { BrowserTab, css, open_tab, role, wait }
+import test_tabs { css, role }
 import ../helpers { add_need, open_draft, status }
 
 with test_tabs
-
-fn expect_stopped(tab: BrowserTab, theirs: Text?) {
-  expect tab.has_text(role(:alert), "Another tab has changed this")
-  expect tab.count(css("dialog footer button:enabled")) == 1 and tab.is_enabled("Cancel")
-  tab.press_in("Name", "enter")
-  wait(1s)
-  expect tab.stored(:local, "document") == theirs
-}
 
 test "a new feature can be required, and brings its needs along" {
   tab = open_draft()
@@ -95,16 +87,6 @@ test "an essential group with no features says what it lacks" {
   expect tab.has_text(css(".finding"), "from Units, but it has no features.")
 }
 
-test "a feature can't be saved into a group that another tab has deleted" {
-  tab = open_draft()
-  tab.click("Edit Uptime")
-  other = open_draft()
-  other.click("Edit group Timestamps")
-  other.click("Delete")
-  wait(1s)
-  expect_stopped(tab, other.stored(:local, "document"))
-}
-
 test "the titles can be changed, but not left blank" {
   tab = open_draft()
   tab.click("Edit titles")
@@ -140,65 +122,6 @@ test "a need that's typed but not picked isn't silently lost" {
   add_need(tab, "Batches")
   tab.click("Save")
   expect tab.texts(css("[aria-label=Timestamps] small")) == ["needs Batches"]
-}
-
-test "a form that was left open doesn't take away a need that another tab has added" {
-  tab = open_draft()
-  tab.click("Edit Uptime")
-  other = open_draft()
-  other.click("Edit Uptime")
-  add_need(other, "Batches")
-  other.click("Save")
-  wait(1s)
-  tab.type("Note", "Counts from the last restart.")
-  tab.press("enter")
-  wait(1s)
-  expect other.texts(css("[aria-label=Timestamps] small")) == ["needs Batches"]
-  expect tab.has_text(role(:alert), "Another tab has changed this")
-  expect tab.value("Note") == "Counts from the last restart."
-}
-
-test "a form isn't saved into a profile that another tab has opened" {
-  (button, heading, can_delete) = each(
-    ("Edit Batches", "Edit feature", true),
-    ("Edit group Security", "Edit group", true),
-    ("Add feature to Extras", "New feature", false),
-    ("Add group", "New group", false),
-  )
-  tab = open_draft()
-  tab.click(button)
-  tab.type("Name", "Typed here")
-  other = open_tab("/")
-  other.click("New")
-  other.click("Sample: invoices")
-  wait(1s)
-  expect tab.texts(css("h1")) == ["Building Trades Profile"]
-  expect_stopped(tab, other.stored(:local, "document"))
-  expect tab.texts(css("dialog h2")) == [Text(heading)] and tab.is_visible("Delete") == can_delete
-}
-
-test "a form doesn't bring back a feature that another tab has deleted" {
-  tab = open_draft()
-  tab.click("Edit Offline backlog")
-  other = open_draft()
-  other.click("Edit Offline backlog")
-  other.click("Delete")
-  wait(1s)
-  expect_stopped(tab, other.stored(:local, "document"))
-  expect not other.is_visible("Edit Offline backlog")
-}
-
-test "a form is still saved after another tab has only chosen a status, and both changes are kept" {
-  tab = open_draft()
-  tab.click("Edit Offline backlog")
-  other = open_tab("/")
-  other.click("JSON: required for senders")
-  wait(1s)
-  expect tab.count(role(:alert)) == 0
-  tab.type("Note", "Keeps a month.")
-  tab.click("Save")
-  wait(1s)
-  expect other.is_visible("Keeps a month.") and status(other, "JSON for senders") == "Required"
 }
 
 test "a name that's pasted with a no-break space or a soft hyphen is still a repeat" {

@@ -1,14 +1,10 @@
-import test_tabs { BrowserTab, css, open_tab, role, wait }
+import test_tabs { BrowserTab, css, open_tab, role }
 import ../helpers {
-  add_need, import_cells, open_draft, open_profile_file, preview_cells, preview_file, status,
+  add_need, download, import_cells, open_draft, open_profile_file, preview_cells, preview_file,
+  status,
 }
 
 with test_tabs
-
-fn download(tab: BrowserTab, button: Str) -> Text {
-  tab.click(button)
-  tab.downloads().last()?.text() else panic("there's a download")
-}
 
 // Returns all that the preview says, a line at a time.
 fn previewed(tab: BrowserTab) -> List<Text> { tab.texts(css(".scroll :is(h3, summary, li, p)")) }
@@ -220,7 +216,7 @@ test "new needs are judged on the finished draft, and not one at a time" {
   expect status(tab, "Live alarms for receivers") == "Required"
 }
 
-fn with_alarms_renamed(file: Str) -> Text {
+pub fn with_alarms_renamed(file: Str) -> Text {
   file
       .replace("Needs,Note", "Needs,Note,Was")
       .replace("Live alarms", "Push alarms")
@@ -237,24 +233,6 @@ test "a renamed feature keeps its decisions, and a new one of its old name has n
   expect status(tab, "Push alarms for receivers") == "Required"
   expect status(tab, "Live alarms for senders") == "Optional"
   expect status(tab, "Live alarms for receivers") == "Optional"
-}
-
-test "nothing is imported once another tab has changed the profile, until it's previewed again" {
-  tab = open_draft(starter: :cold_chain)
-  preview_cells(tab, with_alarms_renamed(download(tab, "Download draft")))
-  other = open_tab("/")
-  other.click("JSON: required for senders")
-  theirs = other.stored(:local, "document")
-  wait(1s)
-  expect tab.has_text(role(:alert), "Another tab has changed the profile, so nothing will be")
-  expect tab.is_disabled("Confirm") and tab.stored(:local, "document") == theirs
-
-  tab.click("Back")
-  tab.click("Preview")
-  tab.click("Confirm")
-  wait(1s)
-  expect status(other, "JSON for senders") == "Required"
-  expect status(other, "Push alarms for receivers") == "Required"
 }
 
 test "the verdict afterward comes with the warning that the import would bring" {

@@ -1,5 +1,5 @@
 import sim
-import test_tabs { BrowserTab, css, open_tab, role, wait }
+import test_tabs { BrowserTab, css, open_tab, role }
 import ../helpers { import_cells, open_checklist, open_document }
 import ../rules/document { Tick }
 import ../rules/generated { FeatureCount, any_feature, any_ticked_document }
@@ -12,33 +12,33 @@ const can_talk = "These two can talk."
 const share_but = "These two share a feature in every essential group, but"
 const cannot_talk = "These two can’t talk: they have nothing in common in"
 
-const nothing_to_check =
+pub const nothing_to_check =
   "There’s nothing to check yet. Add an essential group under Draft standard."
 
 const tick_both =
   "Tick the sender’s and the receiver’s features above, to see whether the two can talk."
 
-fn toggle(tab: BrowserTab, whose: Role, names: [Text]) {
+pub fn toggle(tab: BrowserTab, whose: Role, names: [Text]) {
   for name in names {
     tab.click(css(".role-{whose.name} input[aria-label$=' have {name}']"))
   }
 }
 
-fn pins(tab: BrowserTab) -> List<Text> { tab.texts(css(".trial .pin text")) }
-fn sockets(tab: BrowserTab) -> List<Text> { tab.texts(css(".trial .socket text")) }
+pub fn pins(tab: BrowserTab) -> List<Text> { tab.texts(css(".trial .pin text")) }
+pub fn sockets(tab: BrowserTab) -> List<Text> { tab.texts(css(".trial .socket text")) }
 
-fn expect_line(tab: BrowserTab, line: Text) {
+pub fn expect_line(tab: BrowserTab, line: Text) {
   expect tab.texts(css(".trial p")) == [line] and tab.count(css(".plugs")) == 0
 }
 
-fn expect_closed(tab: BrowserTab, line: Str = can_talk) {
+pub fn expect_closed(tab: BrowserTab, line: Str = can_talk) {
   expect tab.texts(css(".trial p")) == [Text(line)]
   expect tab.is_visible(css(".trial .good")) == (line == can_talk)
   expect tab.count(css(".trial .plugs")) == 1 and tab.count(css(".apart, .broken, .misfit")) == 0
 }
 
 // `groups` is one or two names.
-fn expect_apart(tab: BrowserTab, groups: List<Text>) {
+pub fn expect_apart(tab: BrowserTab, groups: List<Text>) {
   expect tab.texts(css(".trial p")) == ["{cannot_talk} {groups.join(" or ")}."]
   expect tab.texts(css(".trial .apart .band.broken")) == groups
 }
@@ -165,7 +165,7 @@ test "the line doesn't ask for ticks if none would make a product conform" {
   expect_line(tab, "No receiver can conform to this profile as it stands. See why under Profile.")
 }
 
-fn toggle_essential(tab: BrowserTab, group: Str) {
+pub fn toggle_essential(tab: BrowserTab, group: Str) {
   tab.click(role(:tab, "Draft standard"))
   tab.click("Edit group {group}")
   tab.click(role(:checkbox, "Essential"))
@@ -173,7 +173,7 @@ fn toggle_essential(tab: BrowserTab, group: Str) {
   tab.click(role(:tab, "Checklist"))
 }
 
-fn open_with_extras() -> BrowserTab {
+pub fn open_with_extras() -> BrowserTab {
   tab = open_document(Starter.blank.document())
   import_cells(tab, """
     Group,Feature,Essential group
@@ -194,40 +194,6 @@ test "a group is marked only once it's essential" {
   expect tab.texts(css(".trial .band")) == ["Encoding", "Extras"]
   toggle_essential(tab, "Extras")
   expect_apart(tab, ["Extras"])
-}
-
-test "the panel follows a deleted feature, another tab's tick, and the last essential group" {
-  tab = open_with_extras()
-  toggle_essential(tab, "Extras")
-  tab.click(role(:tab, "Draft standard"))
-  tab.click("Edit XML")
-  tab.click("Delete")
-  tab.click(role(:tab, "Checklist"))
-  expect pins(tab) == ["JSON", "Receipts"]
-  expect_apart(tab, ["Extras"])
-
-  toggle(open_checklist(), :sender, ["Batches"])
-  wait(1s)
-  expect_closed(tab)
-  for group in ["Encoding", "Extras"] { toggle_essential(tab, group) }
-  expect_line(tab, nothing_to_check)
-}
-
-test "an open panel follows another tab's changes to the draft, even to its order alone" {
-  tab = open_with_extras()
-  toggle_essential(tab, "Extras")
-  toggle(tab, :sender, ["JSON"])
-  expect_apart(tab, ["Encoding", "Extras"])
-  other = open_tab("/")
-  import_cells(other, "Group,Feature\nExtras,Receipts\n,Batches\nEncoding,JSON\n,XML")
-  wait(1s)
-  expect_apart(tab, ["Extras", "Encoding"])
-  expect pins(tab) == ["Receipts", "XML"]
-
-  import_cells(other, "Group,Feature,Was\nSyntax,JSON,\n,EXI,XML")
-  wait(1s)
-  expect_apart(tab, ["Syntax"])
-  expect pins(tab) == ["EXI"] and sockets(tab) == ["JSON"]
 }
 
 const twelve: List<Text> = [
