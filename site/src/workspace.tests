@@ -1,5 +1,5 @@
 import test_tabs { css, open_tab }
-import ./helpers { status }
+import ./helpers { open_checklist, status }
 
 with test_tabs
 
@@ -48,4 +48,12 @@ test "a decision is one step for Undo, even if it's made twice" {
   expect status(tab, "CBOR for senders") == "Optional"
   tab.press("ctrl+shift+z")
   expect status(tab, "CBOR for senders") == "Required"
+}
+
+test "Undo goes back 200 steps, and no further" {
+  set_time_limit(120s)
+  tab = open_checklist()
+  for _ in 0..201 { tab.click("Sender MAY have JSON") }
+  for _ in 0..200 { tab.click("Undo") }
+  expect tab.is_disabled("Undo") and tab.is_checked("Sender MAY have JSON")
 }

@@ -1,5 +1,5 @@
 import test_tabs { css, role }
-import ../helpers { add_need, open_draft, status }
+import ../helpers { add_need, import_cells, open_draft, status }
 
 with test_tabs
 
@@ -111,6 +111,17 @@ test "a feature can be moved down its group, and on to the next" {
   tab.reload()
   expect tab.texts(css("[aria-label=Transport] h3"))
     == ["CBOR", "HTTPS", "MQTT", "CoAP", "WebSocket"]
+}
+
+test "a full group says so, and no feature can be moved into it" {
+  tab = open_draft(starter: :blank)
+  full = List.filled_by(12, at => "Full,F{at + 1}")
+  import_cells(tab, "Group,Feature\nSpare,Odd\n{full.join("\n")}")
+  expect tab.texts(css(".add")) == ["Add feature", "This group is full, at 12 features."]
+  tab.press_in(css("[aria-label=Spare] li button:not(.pencil)"), "space")
+  for name in ["right", "space"] { tab.press(name) }
+  expect tab.texts(css(".toast > span")) == ["A group holds at most 12 features."]
+  expect tab.texts(css("[aria-label=Spare] strong")) == ["Odd"]
 }
 
 test "a need that's typed but not picked isn't silently lost" {

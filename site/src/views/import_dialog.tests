@@ -246,6 +246,21 @@ test "the verdict afterward comes with the warning that the import would bring" 
   ]
 }
 
+test "the preview shows a note that's cleared, and a group with no features that has moved" {
+  tab = open_draft(starter: :blank)
+  import_cells(tab, "Group,Feature,Note\nEncoding,JSON,Old\nLater,,")
+  preview_cells(tab, "Group,Feature,Note\nLater,,\nEncoding,JSON,")
+  expect previewed(tab) == [
+    "No decision is withdrawn.",
+    "Features changed (1)",
+    "JSON Note: Old → none",
+    "The order of the groups changes.",
+    "No remaining feature’s status changes.",
+    "The verdict afterward",
+    "No sender can conform to this profile as it stands.",
+  ]
+}
+
 // `group_of` gives the group of each of the 240 features.
 fn large_sheet(group_of: fn(Int) -> Int) -> Text {
   "FEATURE\tgroup\n" + List.filled_by(240, at => "Feature {at}\tGroup {group_of(at)}\n").join("")

@@ -1,5 +1,5 @@
-// What the editor is told after saving or deleting in a form.
-import test_tabs { BrowserTab, css, wait }
+// What the editor is told after choosing a status, or saving or deleting in a form.
+import test_tabs { BrowserTab, css, open_tab, wait }
 import ../helpers { add_need, open_draft }
 
 with test_tabs
@@ -88,4 +88,38 @@ test "a new need names the statuses that it changes, and any decisions that it w
   tab.click("Save")
   expect lasting_notices(tab) == [sentences.join(" ")]
   expect_one_undo(tab, board)
+}
+
+// The sample stores TLS 1.3 ahead of HTTPS, though the table has it after.
+test "a decision's notice lists features as they're stored, and goes by itself" {
+  tab = open_tab("/")
+  tab.click("WebSocket: required for senders")
+  expect tab.texts(css(".toast > span")) == ["Now required for senders: TLS 1.3 and HTTPS."]
+  expect lasting_notices(tab) == []
+}
+
+test "an edit's notice lists features in the table's order, and stays" {
+  tab = open_draft()
+  tab.click("Edit Batches")
+  add_need(tab, "WebSocket")
+  tab.click("Save")
+  expect lasting_notices(tab) == [
+    "Now required for senders: HTTPS, WebSocket and TLS 1.3. "
+      + "Now required for receivers: HTTPS and WebSocket.",
+  ]
+}
+
+test "a question names each decision that would go, and the notice each status that changed" {
+  tab = open_tab("/")
+  tab.click("WebSocket: required for receivers")
+  expect lasting_notices(tab) == []
+  tab.click("TLS 1.3: forbidden for receivers")
+  expect tab.is_visible("Make TLS 1.3 forbidden for receivers?")
+  expect tab.is_visible(
+    "You required Live alarms, which needs TLS 1.3. You required WebSocket, which needs TLS 1.3. "
+      + "This would withdraw those decisions."
+  )
+  tab.click("Go ahead")
+  expect tab.texts(css(".toast > span"))
+    == ["Now forbidden for receivers: HTTPS, MQTT, WebSocket, Bearer tokens and Live alarms."]
 }

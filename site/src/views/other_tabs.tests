@@ -7,7 +7,7 @@ import test_tabs { BrowserTab, css, open_tab, role, wait }
 import ../documents { numbered_file }
 import ../helpers {
   add_need, download, import_cells, open_checklist, open_document, open_draft, open_profile_file,
-  open_stored, preview_cells, status,
+  open_stored, preview_cells, start_import, status,
 }
 import ../rules/document { Document, Tick }
 import ../rules/draft { Draft, Feature, Group }
@@ -225,7 +225,42 @@ test "a form is still saved after another tab has only chosen a status, and both
   expect other.is_visible("Keeps a month.") and status(other, "JSON for senders") == "Required"
 }
 
+test "a form works again once another tab has put the draft back" {
+  tab = open_draft()
+  tab.click("Edit Batches")
+  tab.type("Note", "Up to 50.")
+  other = open_tab("/")
+  other.click("New")
+  other.click("Sample: invoices")
+  wait(1s)
+  expect tab.has_text(role(:alert), "Another tab has changed this") and tab.is_disabled("Save")
+  other.click("Undo")
+  wait(1s)
+  expect tab.count(role(:alert)) == 0
+  tab.click("Save")
+  wait(1s)
+  expect other.texts(css("[aria-label=Extras] .about p"))[0] == "Up to 50."
+}
+
 // Questions, and the preview of an import.
+
+test "an import isn't tied to a draft until it's previewed, whatever another tab has opened" {
+  tab = open_tab("/")
+  start_import(tab)
+  tab.paste("Or paste cells", "Group,Feature\nSyntax,UBL")
+  other = open_tab("/")
+  other.click("New")
+  other.click("Sample: invoices")
+  wait(1s)
+  expect tab.count(role(:alert)) == 0
+  tab.click("Preview")
+  expect tab.is_visible("Groups removed (3)") and tab.is_visible("Features removed (11)")
+  expect tab.texts(css(".withdrawn li"))
+    == ["“Reverse charge required for receivers”, since Reverse charge is removed."]
+  tab.click("Confirm")
+  expect tab.texts(css("h1")) == ["Building Trades Profile"]
+  expect tab.texts(css(".board strong")) == ["UBL"]
+}
 
 test "neither Undo nor an old question can erase another tab's work" {
   tab = open_tab("/")

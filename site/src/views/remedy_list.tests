@@ -29,3 +29,16 @@ test "no remedy is offered if the bans leave nothing to agree on" {
   expect tab.count(css(".remedies button")) == 0
   expect tab.has_text(css(".remedies"), "Lift a ban")
 }
+
+test "a remedy's side effects are listed as they're stored, and not in the table's order" {
+  tab = open_tab("/")
+  tab.click("MQTT: forbidden for senders")
+  tab.click("Has a gap: show Transport")
+  expect tab.texts(css(".remedies strong")) == [
+    "Require HTTPS for both",
+    "Require WebSocket for both",
+    "Require HTTPS, CoAP and WebSocket for receivers",
+  ]
+  expect tab.texts(css(".remedies button:nth-of-type(2) small"))
+    == ["Also makes TLS 1.3 and HTTPS required"]
+}
