@@ -18,9 +18,9 @@ import ./workspace { Screen }
 // The built site works in any folder.
 const config = site.Config { base: "./" }
 
-// A status button doesn't act over an objection unless the editor has said yes.
+// A status button doesn't overturn an earlier decision unless the editor has said yes.
 claim before workspace.decide(decision) {
-  ripple.objection(decision: decision) returned "" or dialog.confirm returned true
+  ripple.overturn_warning(decision: decision) returned none or dialog.confirm returned true
 }
 
 // Nor can it go around `workspace.decide`, by committing a profile of its own or posing as a

@@ -10,7 +10,7 @@ import ./rules/one_sided { one_sided_warning }
 import ./rules/profile { Decision, Role }
 import ./rules/remedies { Remedy }
 import ./rules/revision { Revision }
-import ./rules/ripple { edit_notice, objection, ripple }
+import ./rules/ripple { decision_notice, edit_notice, overturn_warning }
 import ./rules/verdict { judge }
 import ./rules/wording { file_name }
 import ./samples { Starter }
@@ -92,16 +92,14 @@ pub action propose(decision: Decision) {
   skip if running
 
   before = copy @profile
-  detail = objection(before, decision)
-  if not detail.is_empty() {
+  if overturn_warning(before, decision) is some(detail) {
     name = @draft.features[decision.feature].name
     question = "Make {name} {decision.status.name} for {decision.role.plural}?"
     if not await confirm(question, detail, "Go ahead") { return }
   }
 
   decide(decision)
-  news = ripple(before, @profile, decision)
-  if not news.is_empty() { toasts.show(news) }
+  if decision_notice(before, @profile, decision) is some(notice) { toasts.show(notice) }
 }
 
 // Puts in place a draft that was edited from `basis`, and returns false if that has gone.

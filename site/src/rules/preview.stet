@@ -1,8 +1,9 @@
 // Puts a revision into words. Which decisions, groups and features to list is settled in
-// revision.stet.
+// revision.stet, and which statuses in ripple.stet.
 import ./draft { Draft, FeatureId, GroupId }
 import ./profile { Decision, Role }
 import ./revision { Revision, changed_features, changed_groups, is_reordered }
+import ./ripple { changed_statuses }
 import ./sheet { needs_cell }
 
 // What's added or removed has just the one value, and so no `before`.
@@ -149,7 +150,7 @@ pub fn order_sentence(revision: Revision) -> Text {
 
 pub fn status_entries(revision: Revision) -> List<Entry> {
   (was, now) = (revision.before.profile, revision.after.profile)
-  Role.all.flat_map(role => revision.shifted(role).map(id => Entry {
+  Role.all.flat_map(role => changed_statuses(was, now, [role], :as_in_table).map(id => Entry {
     subject: now.standard.draft.features[id].name,
     details: [
       Detail {

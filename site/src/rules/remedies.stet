@@ -2,6 +2,7 @@
 import ./draft { FeatureId, GroupId }
 import ./product { Product, conforms }
 import ./profile { Decision, Profile, Role, Status }
+import ./ripple { changed_statuses }
 import ./search { Pair, fails_in, fullest_conforming, leaves_a_choice }
 import ./verdict { always_meet_in, failing_pair }
 import ./wording { listing }
@@ -14,7 +15,7 @@ pub fn Remedy.applied_to(self, profile: Profile) -> Profile {
 
   claim every made in result.decisions { profile.decisions.has(made) or made.status == @status }
   claim if requires_only_open_features(profile, self) {
-    keeps_decisions(profile, result) and every role in @roles {
+    only_adds_decisions(profile, result) and every role in @roles {
       every feature in @features {
         result.decisions.has(Decision { role, feature, status: :required })
       }
@@ -31,7 +32,7 @@ pub fn Remedy.applied_to(self, profile: Profile) -> Profile {
     }
 
     invariant if requires_only_open_features(profile, self) {
-      keeps_decisions(profile, after)
+      only_adds_decisions(profile, after)
         and every made in decisions[..at] { after.decisions.has(made) }
     }
 
@@ -54,7 +55,7 @@ spec fn agrees_on(profile: Profile, remedy: Remedy, id: FeatureId) -> Bool {
     and every role: Role { remedy.roles.has(role) or profile.requires(role, id) }
 }
 
-spec fn keeps_decisions(before: Profile, after: Profile) -> Bool {
+spec fn only_adds_decisions(before: Profile, after: Profile) -> Bool {
   identical(after.standard, before.standard)
     and every decision in before.decisions { after.decisions.has(decision) }
 }
@@ -66,7 +67,7 @@ spec fn is_buildable(profile: Profile) -> Bool {
 }
 
 spec fn closes_gap(before: Profile, after: Profile, group: GroupId) -> Bool {
-  keeps_decisions(before, after) and is_buildable(after) and always_meet_in(after, group)
+  only_adds_decisions(before, after) and is_buildable(after) and always_meet_in(after, group)
 }
 
 spec fn is_open_to_both(profile: Profile, id: FeatureId) -> Bool {
@@ -123,7 +124,7 @@ fn is_cure(profile: Profile, remedy: Remedy, group: GroupId) -> Bool {
   // Both sides then have to have the feature, so every pair shares it.
   prove every id, feature in profile.standard.draft.features {
     if feature.group == group and is_open_to_both(profile, id) and agrees_on(profile, remedy, id) {
-      keeps_decisions(profile, after) and always_meet_in(after, group)
+      only_adds_decisions(profile, after) and always_meet_in(after, group)
     }
   } by {
     prove requires_only_open_features(profile, remedy)
@@ -175,15 +176,13 @@ pub fn Remedy.title(self, profile: Profile) -> Text {
 
 // Returns the features that the title doesn't name, but whose statuses would change too.
 pub fn Remedy.side_effects(self, profile: Profile) -> List<FeatureId> {
-  after = @applied_to(profile)
-  profile.standard.draft.features.keys().filter(id => {
-    not @features.has(id) and @roles.any(role => after.status(role, id) != profile.status(role, id))
-  })
+  changed_statuses(profile, @applied_to(profile), @roles, :as_stored)
+    .filter(id => not @features.has(id))
 }
 
 // A remedy only adds decisions, so this is why it can't open another gap.
 pub proof fn deciding_more_opens_no_gap(before: Profile, after: Profile, group: GroupId) {
-  require keeps_decisions(before, after)
+  require only_adds_decisions(before, after)
   claim if always_meet_in(before, group) { always_meet_in(after, group) }
 }
 

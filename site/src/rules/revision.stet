@@ -3,8 +3,7 @@
 import ./document { Document }
 import ./draft { Draft, FeatureId, GroupId, is_well_named }
 import ./matching { revised_draft }
-import ./profile { Decision, Role, overturns }
-import ./ripple
+import ./profile { Decision, overturns }
 import ./sheet { Sheet }
 
 pub type Revision { pub readonly before: Document, pub readonly after: Document }
@@ -77,22 +76,6 @@ fn Revision.withdrawal(self, lost: Decision) -> Withdrawal {
   rivals = @after.profile.overturned_by(lost)
   winner = @before.profile.decisions[at + 1..].first_where(newer => rivals.has(newer))
   Withdrawal { decision: lost, winner }
-}
-
-// Returns the features that remain and get another status, in the table's new order.
-pub fn Revision.shifted(self, role: Role) -> List<FeatureId> {
-  claim every id: FeatureId {
-    result.count_of(id)
-      == if @before.profile.standard.draft.features.has(id)
-          and @after.profile.standard.draft.features.has(id)
-          and @before.profile.status(role, id) != @after.profile.status(role, id) {
-            1
-          } else {
-            0
-          }
-  }
-
-  ripple.shifted(@before.profile, @after.profile, role)
 }
 
 // Returns the features that are added, changed in any way or removed.

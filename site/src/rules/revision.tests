@@ -3,6 +3,7 @@ import ./file_keys { key_problem }
 import ./fixtures { small_revision }
 import ./generated { FeatureCount, any_document }
 import ./model_sheet { any_sheet }
+import ./ripple { changed_statuses }
 import ./sheet { read_sheet }
 
 expect not is_reordered(["a", "b", "c"], ["x", "a", "c"]) and is_reordered(["a", "b"], ["b", "a"])
@@ -21,7 +22,9 @@ test "a decision that's withdrawn takes no older one with it, and is never given
     Withdrawal { decision: decisions[1], winner: decisions[2] },
     Withdrawal { decision: decisions[3], winner: none },
   ]
-  expect revision.shifted(:sender) == ["http"] and revision.shifted(:receiver) == ["cbor"]
+  (was, now) = (revision.before.profile, revision.after.profile)
+  expect changed_statuses(was, now, [:sender], :as_in_table) == ["http"]
+  expect changed_statuses(was, now, [:receiver], :as_in_table) == ["cbor"]
 }
 
 test "after any import, something is listed just if something differs, and a saved file opens" (
