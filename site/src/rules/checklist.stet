@@ -61,7 +61,7 @@ pub fn Item.fault(self, draft: Draft, ticked: Product) -> Fault? {
   }
 
   if @status == :forbidden { return :not_allowed }
-  unmet = draft.features[@feature].distinct_needs(@feature).filter(need => not ticked.has(need))
+  unmet = draft.needs_of(@feature).filter(need => not ticked.has(need))
   if unmet.is_empty() { none } else { :lacks(unmet) }
 }
 

@@ -19,8 +19,8 @@ pub data Feature is Json {
   clause: Text = "",
 }
 
-// A file may list a need twice, or have a feature need itself, so show these in place of `needs`.
-// `id` is the feature's own.
+// A file may list a need twice, or have a feature need itself. `id` is the feature's own. For a
+// feature that's in a draft already, use `Draft.needs_of` or `Draft.need_names`.
 pub fn Feature.distinct_needs(self, id: FeatureId) -> List<FeatureId> {
   claim every need: FeatureId {
     result.count_of(need) == if need != id and @needs.has(need) { 1 } else { 0 }
@@ -142,6 +142,11 @@ pub fn Draft.is_in(self, id: Str, group: Str) -> Bool {
 }
 
 pub fn Draft.names(self, ids: [FeatureId]) -> List<Text> { ids.map(id => @features[id].name) }
+
+// Returns a feature's needs as every screen and download gives them.
+pub fn Draft.needs_of(self, id: FeatureId) -> List<FeatureId> { @features[id].distinct_needs(id) }
+
+pub fn Draft.need_names(self, id: FeatureId) -> List<Text> { @names(@needs_of(id)) }
 
 pub fn Draft.naming_problem(self) -> Text? {
   claim (result is none) == is_well_named(self)

@@ -46,7 +46,7 @@ fn checklist_blocks(profile: Profile, role: Role) -> List<Text> {
     )
     lines = section.items.map(item => {
       feature = draft.features[item.feature]
-      names = draft.names(feature.distinct_needs(item.feature))
+      names = draft.need_names(item.feature)
       needs = if names.is_empty() { "" } else { ", which needs {listing(names)}" }
       clause = if feature.clause == "" { "" } else { " ({feature.clause})" }
       "- [ ] **{item.status.keyword}** {escaped(feature.name + clause + needs)}"

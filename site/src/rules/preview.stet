@@ -1,6 +1,6 @@
 // Puts a revision into words. Which decisions, groups and features to list is settled in
 // revision.stet, and which statuses in ripple.stet.
-import ./draft { Draft, FeatureId, GroupId }
+import ./draft { Draft, Feature, FeatureId, GroupId }
 import ./profile { Decision, Role }
 import ./revision { Revision, changed_features, changed_groups, is_reordered }
 import ./ripple { changed_statuses }
@@ -89,27 +89,45 @@ fn yes_or_no(is_so: Bool) -> Text {
   if is_so { "yes" } else { "no" }
 }
 
+// What the preview says of a feature, in the order that it says it.
+table Field    | label: Str {
+  feature_name | "Name"
+  group        | "Group"
+  clause       | "Clause"
+  needs        | "Needs"
+  note         | "Note"
+}
+
+fn Field.text_of(self, draft: Draft, id: FeatureId) -> Text {
+  feature = draft.features[id]
+  match self {
+    :feature_name => feature.name
+    :group => draft.groups[feature.group].name
+    :clause => feature.clause
+    :needs => needs_cell(draft.need_names(id))
+    :note => feature.note
+  }
+}
+
+// A group and a need are compared by their ids, since renaming one doesn't change this feature.
+fn Field.differs(self, before: Feature, after: Feature) -> Bool {
+  match self {
+    :feature_name => before.name != after.name
+    :group => before.group != after.group
+    :clause => before.clause != after.clause
+    :needs => before.needs != after.needs
+    :note => before.note != after.note
+  }
+}
+
 fn feature_entry(was: Draft, now: Draft, id: FeatureId) -> (Kind, Entry) {
   before = was.features.get(id) else return (:added, whole_feature(now, id))
   after = now.features.get(id) else return (:removed, whole_feature(was, id))
-
-  // A group and a need are compared by their ids, since renaming one doesn't change this feature.
-  differs = [
-    before.name != after.name, before.group != after.group, before.clause != after.clause,
-    before.needs != after.needs, before.note != after.note,
-  ]
-  earlier = facts(was, id)
-  var details = List<Detail>()
-  for at, fact in facts(now, id) {
-    if not differs[at] { continue }
-    remark = if fact.value == earlier[at].value {
-      " (a name now means another feature)"
-    } else {
-      ""
-    }
-
-    details.push(Detail { ..fact, before: earlier[at].value, value: fact.value + remark })
-  }
+  details = Field.all.filter(field => field.differs(before, after)).map(field => {
+    (earlier, later) = (field.text_of(was, id), field.text_of(now, id))
+    remark = if later == earlier { " (a name now means another feature)" } else { "" }
+    Detail { label: field.label, before: earlier, value: later + remark }
+  })
 
   (
     if before.name == after.name { :changed } else { :renamed },
@@ -117,22 +135,12 @@ fn feature_entry(was: Draft, now: Draft, id: FeatureId) -> (Kind, Entry) {
   )
 }
 
+// The name is the entry's subject, so it isn't a detail too.
 fn whole_feature(draft: Draft, id: FeatureId) -> Entry {
-  Entry {
-    subject: draft.features[id].name,
-    details: facts(draft, id)[1..].filter(it => it.value != ""),
-  }
-}
-
-fn facts(draft: Draft, id: FeatureId) -> List<Detail> {
-  feature = draft.features[id]
-  [
-    Detail { label: "Name", value: feature.name },
-    Detail { label: "Group", value: draft.groups[feature.group].name },
-    Detail { label: "Clause", value: feature.clause },
-    Detail { label: "Needs", value: needs_cell(draft.names(feature.distinct_needs(id))) },
-    Detail { label: "Note", value: feature.note },
-  ]
+  details = Field.all
+    .filter(field => field != :feature_name)
+    .map(field => Detail { label: field.label, value: field.text_of(draft, id) })
+  Entry { subject: draft.features[id].name, details: details.filter(it => it.value != "") }
 }
 
 pub fn order_sentence(revision: Revision) -> Text {

@@ -47,7 +47,7 @@ fn requirement(profile: Profile, id: FeatureId) -> Requirement {
     group: draft.groups[feature.group].name,
     sender: profile.status(:sender, id),
     receiver: profile.status(:receiver, id),
-    needs: listing(draft.names(feature.distinct_needs(id))),
+    needs: listing(draft.need_names(id)),
   }
 }
 

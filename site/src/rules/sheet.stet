@@ -46,7 +46,7 @@ pub fn draft_csv(draft: Draft) -> Text {
     if members.is_empty() { text.add(csv_line(["", group.name, essential, "", "", ""])) }
     for id in members {
       feature = draft.features[id]
-      needs = needs_cell(draft.names(feature.distinct_needs(id)))
+      needs = needs_cell(draft.need_names(id))
       text.add(csv_line([feature.clause, group.name, essential, feature.name, needs, feature.note]))
     }
   }

@@ -1,6 +1,5 @@
 // A checklist for each role. An implementer ticks what their product has, and sees if it conforms.
 import ../rules/checklist { Item, checklist }
-import ../rules/draft { FeatureId }
 import ../rules/product { Product, is_conforming }
 import ../rules/profile { Role }
 import ../rules/wording { listing }
@@ -53,7 +52,7 @@ view RoleChecklist(role: Role) {
 
 view Line(role: Role, item: Item, ticked: Product) {
   feature = workspace.draft.features[item.feature]
-  needs = feature.distinct_needs(item.feature)
+  needs = workspace.draft.need_names(item.feature)
 
   <label>
     <input
@@ -67,11 +66,11 @@ view Line(role: Role, item: Item, ticked: Product) {
     if feature.clause != "" { <span class="citation">{feature.clause}</span> }
     match item.fault(workspace.draft, ticked) {
       some(:not_allowed) => <small class="fault">"Take this out"</small>
-      some(:lacks(unmet)) => <small class="fault">"Still needs {names(unmet)}"</small>
+      some(:lacks(unmet)) => <small class="fault">
+        "Still needs {listing(workspace.draft.names(unmet))}"
+      </small>
       some(:missing) => <small class="pending">"To do"</small>
-      none => if not needs.is_empty() { <small>"Needs {names(needs)}"</small> }
+      none => if not needs.is_empty() { <small>"Needs {listing(needs)}"</small> }
     }
   </label>
 }
-
-fn names(ids: [FeatureId]) -> Text { listing(workspace.draft.names(ids)) }

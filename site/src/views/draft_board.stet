@@ -112,14 +112,14 @@ view GroupColumn(id: GroupId, group: Group, children: view()) {
 }
 
 view FeatureLine(id: FeatureId, feature: Feature) {
-  needs = feature.distinct_needs(id)
+  needs = workspace.draft.need_names(id)
 
   <div class="line">
     <span>
       <strong>{feature.name}</strong>
       if not needs.is_empty() {
         " "
-        <small class="muted">"needs {listing(workspace.draft.names(needs))}"</small>
+        <small class="muted">"needs {listing(needs)}"</small>
       }
     </span>
     <EditButton label="Edit {feature.name}" on.click={open(:feature(id, feature))}/>

@@ -113,6 +113,17 @@ test "a feature can be moved down its group, and on to the next" {
     == ["CBOR", "HTTPS", "MQTT", "CoAP", "WebSocket"]
 }
 
+test "a feature can be taken away by Undo while it's being moved" {
+  tab = open_draft()
+  tab.click("Add feature to Encoding")
+  tab.type("Name", "Avro")
+  add_need(tab, "JSON")
+  tab.click("Save")
+  tab.press_in(css("[aria-label=Encoding] li:last-child button:not(.pencil)"), "space")
+  for name in ["up", "ctrl+z"] { tab.press(name) }
+  expect tab.texts(css("[aria-label=Encoding] .line")) == ["JSON", "CBOR", "XML", "EXI needs XML"]
+}
+
 test "a full group says so, and no feature can be moved into it" {
   tab = open_draft(starter: :blank)
   full = List.filled_by(12, at => "Full,F{at + 1}")

@@ -8,7 +8,7 @@ import ../workspace
 import ./form_dialog { FormDialog }
 
 pub view FeatureForm(basis: Basis, id: FeatureId, start: Feature, on.close) {
-  var feature = Feature { ..start, needs: start.distinct_needs(id) }
+  var feature = Feature { ..start, needs: if basis.draft.features.has(id) { basis.draft.needs_of(id) } else { [] } }
   var search = ""
   var problem: Text? = none
   live exists = basis.draft.features.has(id)

@@ -31,13 +31,13 @@ view GroupBadge(id: GroupId, group: Group) {
 }
 
 view FeatureRow(id: FeatureId, feature: Feature) {
-  needs = feature.distinct_needs(id)
+  needs = workspace.draft.need_names(id)
 
   <div class="feature">
     <div class="about">
       <h3><ShapeIcon draft={workspace.draft} id={id}/>{feature.name}</h3>
       if not needs.is_empty() {
-        <span class="needs">"needs {listing(workspace.draft.names(needs))}"</span>
+        <span class="needs">"needs {listing(needs)}"</span>
       }
       <p>{feature.note}</p>
     </div>
