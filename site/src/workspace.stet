@@ -83,6 +83,8 @@ pub fn confirm(question: Str, detail: Str, accept: Str, is_destructive: Bool = f
   false
 }
 
+// This is for a question or a preview, which closes once it's answered, and so can't say this
+// itself. A form stays open with its own warning, so `redraft` and `retitle` only return false.
 fn say_outdated() {
   toasts.show("Another tab has changed the profile, so nothing was done.", kind: :warning)
 }
@@ -102,7 +104,8 @@ pub action propose(decision: Decision) {
   if decision_notice(before, @profile, decision) is some(notice) { toasts.show(notice) }
 }
 
-// Puts in place a draft that was edited from `basis`, and returns false if that has gone.
+// Puts in place a draft that was edited from `basis`. If another tab has changed that, it returns
+// false with no notice, since the form is already showing a warning.
 pub fn redraft(basis: Basis, changed: Draft) -> Bool {
   claim before commit(_) { (old @document).rests_on(basis) }
   claim after commit(next) returned _ {
@@ -119,6 +122,15 @@ pub fn redraft(basis: Basis, changed: Draft) -> Bool {
   true
 }
 
+// Puts in place titles that were edited from `basis`, and returns false as `redraft` does.
+pub fn retitle(basis: Basis, title: Text, draft_title: Text) -> Bool {
+  claim before commit(_) { (old @document).rests_on(basis) }
+
+  if not @document.rests_on(basis) { return false }
+  commit(Document { ..@document, title, draft_title })
+  true
+}
+
 // Puts in place the very document that was previewed, unless the one that it was made from has
 // gone.
 pub fn revise(revision: Revision) {
@@ -127,15 +139,6 @@ pub fn revise(revision: Revision) {
 
   if not @document.is_same_as(revision.before) { return say_outdated() }
   commit(revision.after)
-}
-
-// Returns false if `basis` has gone.
-pub fn retitle(basis: Basis, title: Text, draft_title: Text) -> Bool {
-  claim before commit(_) { (old @document).rests_on(basis) }
-
-  if not @document.rests_on(basis) { return false }
-  commit(Document { ..@document, title, draft_title })
-  true
 }
 
 pub fn tick(role: Role, feature: FeatureId, is_ticked: Bool) {

@@ -22,6 +22,10 @@ pub fn Document.basis(self) -> Basis {
   Basis { title: @title, draft_title: @draft_title, draft: @profile.standard.draft }
 }
 
+pub fn is_either_blank(title: Str, draft_title: Str) -> Bool {
+  name_key(title).is_empty() or name_key(draft_title).is_empty()
+}
+
 // Says what's wrong if it has a title or a name that the forms would have refused.
 pub fn Document.naming_problem(self) -> Text? {
   claim (result is none)
@@ -29,7 +33,7 @@ pub fn Document.naming_problem(self) -> Text? {
       and name_key(@draft_title) != ""
       and is_well_named(@profile.standard.draft))
 
-  if name_key(@title).is_empty() or name_key(@draft_title).is_empty() { return "A title is blank." }
+  if is_either_blank(@title, @draft_title) { return "A title is blank." }
   @profile.standard.draft.naming_problem()
 }
 

@@ -1,6 +1,5 @@
 // The screen where a working group enters its own draft standard.
 import icons { Icon }
-import page
 import extra/sortable
 import widgets/toasts
 import ../documents
@@ -8,17 +7,21 @@ import ../rules/document { Basis }
 import ../rules/draft { Feature, FeatureId, Group, GroupId, max_group_size }
 import ../rules/wording { listing }
 import ../workspace
-import ./feature_form { FeatureForm }
+import ./feature_form { FeatureForm, Subject }
 import ./group_form { GroupForm }
 import ./import_dialog { ImportDialog }
 import ./title_form { TitleForm }
 
-type Form = titles | group(GroupId, Group) | feature(FeatureId, Feature) | sheet
+// A form keeps what it was opened on. An import isn't tied to a draft until its preview.
+type Dialog = titles(Basis) | group(Basis, existing: GroupId?) | feature(Basis, Subject) | sheet
+
 data Line { id: FeatureId, feature: Feature }
 
-var form: (Form, Basis)? = none
+var dialog: Dialog? = none
 
-fn open(chosen: Form) { @form = (chosen, workspace.document.basis()) }
+fn open_titles() { @dialog = :titles(workspace.document.basis()) }
+fn open_group(existing: GroupId?) { @dialog = :group(workspace.document.basis(), existing) }
+fn open_feature(subject: Subject) { @dialog = :feature(workspace.document.basis(), subject) }
 
 fn move_feature(move: sortable.Move<FeatureId>) {
   basis = workspace.document.basis()
@@ -29,7 +32,7 @@ fn move_feature(move: sortable.Move<FeatureId>) {
     return
   }
 
-  _ = workspace.redraft(basis, draft)
+  _ = workspace.redraft(basis, draft)  // The basis was taken just now, so it can't be outdated.
 }
 
 pub view DraftBoard() {
@@ -45,12 +48,12 @@ pub view DraftBoard() {
       "List what the draft standard offers. Put alternatives in one group, and say what each one needs."
     </p>
     <div class="row">
-      <button on.click={open(:sheet)}><Icon name={icons.upload}/>"Import draft"</button>
+      <button on.click={@dialog = :sheet}><Icon name={icons.upload}/>"Import draft"</button>
       <button on.click={documents.download_draft()}>
         <Icon name={icons.download}/>"Download draft"
       </button>
-      <button on.click={open(:titles)}>"Edit titles"</button>
-      <button class="primary" on.click={open(:group(page.uuid(), Group { name: "" }))}>
+      <button on.click={open_titles()}>"Edit titles"</button>
+      <button class="primary" on.click={open_group(none)}>
         <Icon name={icons.plus}/>"Add group"
       </button>
     </div>
@@ -68,21 +71,19 @@ pub view DraftBoard() {
       </GroupColumn>
     }
   </div>
-  match @form {
-    some((:titles, basis)) => <TitleForm basis={basis} on.close={@form = none}/>
-    some((:group(id, group), basis)) => <GroupForm
+  match @dialog {
+    some(:titles(basis)) => <TitleForm basis={basis} on.close={@dialog = none}/>
+    some(:group(basis, existing)) => <GroupForm
       basis={basis}
-      id={id}
-      start={group}
-      on.close={@form = none}
+      existing={existing}
+      on.close={@dialog = none}
     />
-    some((:feature(id, feature), basis)) => <FeatureForm
+    some(:feature(basis, subject)) => <FeatureForm
       basis={basis}
-      id={id}
-      start={feature}
-      on.close={@form = none}
+      subject={subject}
+      on.close={@dialog = none}
     />
-    some((:sheet, _)) => <ImportDialog on.close={@form = none}/>
+    some(:sheet) => <ImportDialog on.close={@dialog = none}/>
     none => {}
   }
 }
@@ -94,14 +95,14 @@ view GroupColumn(id: GroupId, group: Group, children: view()) {
       <span class="badge">
         if group.is_essential { "Essential" } else { "Not essential" }
       </span>
-      <EditButton label="Edit group {group.name}" on.click={open(:group(id, group))}/>
+      <EditButton label="Edit group {group.name}" on.click={open_group(id)}/>
     </header>
     children()
     if workspace.draft.members(id).size < max_group_size {
       <button
         class="ghost add"
         aria-label="Add feature to {group.name}"
-        on.click={open(:feature(page.uuid(), Feature { name: "", group: id }))}
+        on.click={open_feature(:new_in(id))}
       >
         <Icon name={icons.plus}/>"Add feature"
       </button>
@@ -122,7 +123,7 @@ view FeatureLine(id: FeatureId, feature: Feature) {
         <small class="muted">"needs {listing(needs)}"</small>
       }
     </span>
-    <EditButton label="Edit {feature.name}" on.click={open(:feature(id, feature))}/>
+    <EditButton label="Edit {feature.name}" on.click={open_feature(:existing(id))}/>
   </div>
 }
 

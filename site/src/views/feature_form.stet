@@ -1,18 +1,24 @@
+import page
 import text_search
 import unicode
 import widgets/combobox { MultiSelect, Option }
-import widgets/toasts
 import ../rules/document { Basis }
-import ../rules/draft { Draft, Feature, FeatureId }
-import ../workspace
-import ./form_dialog { FormDialog }
+import ../rules/draft { Draft, Feature, FeatureId, GroupId }
+import ./form_dialog { FormDialog, delete_from_draft, save_to_draft }
 
-pub view FeatureForm(basis: Basis, id: FeatureId, start: Feature, on.close) {
-  var feature = Feature { ..start, needs: if basis.draft.features.has(id) { basis.draft.needs_of(id) } else { [] } }
+// One of the basis's features, or a new one for one of its groups.
+pub type Subject = existing(FeatureId) | new_in(GroupId)
+
+pub view FeatureForm(basis: Basis, subject: Subject, on.close) {
+  var feature = match subject {
+    :existing(id) => Feature { ..basis.draft.features[id], needs: basis.draft.needs_of(id) }
+    :new_in(group) => Feature { name: "", group }
+  }
+
   var search = ""
   var problem: Text? = none
-  live exists = basis.draft.features.has(id)
-  live others = basis.draft.features.keys().filter(other => other != id)
+  live existing: FeatureId? = if subject is :existing(id) { id } else { none }
+  live others = basis.draft.features.keys().filter(other => other != @existing)
 
   fn save() {
     if not @search.is_blank() {
@@ -20,32 +26,27 @@ pub view FeatureForm(basis: Basis, id: FeatureId, start: Feature, on.close) {
       return
     }
 
-    var draft = copy basis.draft
-    draft.put_feature(id, Feature {
+    id = @existing else page.uuid()
+    typed = Feature {
       ..@feature,
       name: unicode.trim(@feature.name),
       clause: unicode.trim(@feature.clause),
-    }) catch refusal {
-      @problem = refusal.sentence()
-      return
     }
 
-    if workspace.redraft(basis, draft) { on.close() }
+    @problem = save_to_draft(basis, (edit draft) => draft.put_feature(id, typed), () => on.close())
   }
 
   fn delete() {
-    var draft = copy basis.draft
-    draft.remove_feature(id)
-    if not workspace.redraft(basis, draft) { return }
-    toasts.show("Deleted {start.name}. Undo brings it back.")
-    on.close()
+    id = @existing else panic("a new feature has no Delete button")
+    what = basis.draft.features[id].name
+    delete_from_draft(basis, what, (edit draft) => draft.remove_feature(id), () => on.close())
   }
 
   <FormDialog
-    title={if @exists { "Edit feature" } else { "New feature" }}
+    title={if @existing is none { "New feature" } else { "Edit feature" }}
     problem={@problem}
     basis={basis}
-    can_delete={@exists}
+    can_delete={@existing is not none}
     on.save={save()}
     on.delete={delete()}
     on.close={on.close()}

@@ -1,5 +1,8 @@
+// What the forms share: their dialog, and the steps of saving and deleting.
 import widgets/dialog
+import widgets/toasts
 import ../rules/document { Basis }
+import ../rules/draft { Draft, Refusal }
 import ../workspace
 
 // A form in a dialog. A click outside doesn't close it, since that would lose what was typed.
@@ -43,4 +46,22 @@ pub view FormDialog(
       </footer>
     </form>
   </dialog.AlertDialog>
+}
+
+// Changes the draft that a form was opened on, and closes the form. If the draft refuses the
+// change, it returns the problem for the form to show.
+pub fn save_to_draft(basis: Basis, put: fn(edit Draft) fails Refusal, close: fn()) -> Text? {
+  var draft = copy basis.draft
+  put(edit draft) catch refusal { return refusal.sentence() }
+  if workspace.redraft(basis, draft) { close() }
+  none
+}
+
+// `what` names what's deleted, for the notice.
+pub fn delete_from_draft(basis: Basis, what: Str, remove: fn(edit Draft), close: fn()) {
+  var draft = copy basis.draft
+  remove(edit draft)
+  if not workspace.redraft(basis, draft) { return }
+  toasts.show("Deleted {what}. Undo brings it back.")
+  close()
 }

@@ -35,6 +35,18 @@ test "deleting names the statuses that it changes, until the notice is closed" {
   expect_one_undo(tab, board)
 }
 
+test "a deletion is told by the name that was saved, and not one that was typed since" {
+  (button, notice) = each(
+    ("Edit Uptime", "Deleted Uptime. Undo brings it back."),
+    ("Edit group Identity", "Deleted Identity, with 3 features. Undo brings it back."),
+  )
+  tab = open_draft()
+  tab.click(button)
+  tab.type("Name", "Typed here")
+  tab.click("Delete")
+  expect tab.texts(css(".toast > span")) == [Text(notice)] and tab.count(css("dialog")) == 0
+}
+
 type Harmless = delete_uptime | change_a_note | add_what_needs_xml
 
 test "an edit that changes no remaining feature's status lists none" {

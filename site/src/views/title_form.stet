@@ -1,6 +1,5 @@
 import unicode
-import ../rules/document { Basis }
-import ../rules/naming { name_key }
+import ../rules/document { Basis, is_either_blank }
 import ../workspace
 import ./form_dialog { FormDialog }
 
@@ -11,7 +10,7 @@ pub view TitleForm(basis: Basis, on.close) {
 
   fn save() {
     (new_title, new_draft_title) = (unicode.trim(@title), unicode.trim(@draft_title))
-    if name_key(new_title).is_empty() or name_key(new_draft_title).is_empty() {
+    if is_either_blank(new_title, new_draft_title) {
       @problem = "Give each a title."
       return
     }
