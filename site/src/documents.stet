@@ -2,8 +2,8 @@
 import json
 import widgets/toasts
 import ./rules/document { Document }
+import ./rules/draft_csv { draft_csv }
 import ./rules/file_keys { key_problem }
-import ./rules/sheet { draft_csv }
 import ./samples { Starter }
 import ./workspace
 

@@ -1,10 +1,11 @@
 import json
 import sim
 import ./document { Tick }
+import ./draft_csv { draft_csv }
 import ./fixtures { small_profile, undecided }
 import ./generated { FeatureCount, any_document }
 import ./profile { Profile }
-import ./sheet { draft_csv, read_sheet }
+import ./sheet { read_sheet }
 import ./model_sheet { any_sheet, outline_of }
 import ./standard { Standard }
 

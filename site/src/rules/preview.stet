@@ -4,7 +4,7 @@ import ./draft { Draft, Feature, FeatureId, GroupId }
 import ./profile { Decision, Role }
 import ./revision { Revision, changed_features, changed_groups, is_reordered }
 import ./ripple { changed_statuses }
-import ./sheet { needs_cell }
+import ./sheet_format { write_needs }
 
 // What's added or removed has just the one value, and so no `before`.
 pub data Detail { label: Text, before: Text? = none, value: Text }
@@ -104,7 +104,7 @@ fn Field.text_of(self, draft: Draft, id: FeatureId) -> Text {
     :feature_name => feature.name
     :group => draft.groups[feature.group].name
     :clause => feature.clause
-    :needs => needs_cell(draft.need_names(id))
+    :needs => write_needs(draft.need_names(id))
     :note => feature.note
   }
 }

@@ -1,18 +1,8 @@
-// A draft as a spreadsheet has it. Reading one knows nothing of the draft that's open.
-import unicode
-import ./cells { Grid, Problem, Row, csv_line, read_grid }
-import ./draft { Draft, max_group_size }
+// Reads a draft as a spreadsheet has it. This knows nothing of the draft that's open.
+import ./cells { Grid, Problem, Row, read_grid }
+import ./draft { max_group_size }
 import ./naming { name_key }
-
-pub table Heading | title: Str {
-  clause          | "Clause"
-  group           | "Group"
-  essential       | "Essential group"
-  feature         | "Feature"
-  needs           | "Needs"
-  note            | "Note"
-  was             | "Was"
-}
+import ./sheet_format { Heading, heading_of, read_needs }
 
 // In these two, none means that the sheet doesn't say. A group or a need is given by its place in
 // the sheet's own lists.
@@ -36,26 +26,6 @@ pub type Sheet {
 pub data Faulty { problems: List<Problem> }
 
 type Columns = Map<Heading, Int>
-
-pub fn draft_csv(draft: Draft) -> Text {
-  var text = "\u{feff}"  // Excel needs this mark to read UTF-8.
-  text.add(csv_line(Heading.all.filter(it => it != :was).map(heading => Text(heading.title))))
-  for group_id, group in draft.groups {
-    essential: Text = if group.is_essential { "yes" } else { "no" }
-    members = draft.members(group_id)
-    if members.is_empty() { text.add(csv_line(["", group.name, essential, "", "", ""])) }
-    for id in members {
-      feature = draft.features[id]
-      needs = needs_cell(draft.need_names(id))
-      text.add(csv_line([feature.clause, group.name, essential, feature.name, needs, feature.note]))
-    }
-  }
-
-  text
-}
-
-// The space keeps a separator from running into a semicolon that begins the next name.
-pub fn needs_cell(names: [Text]) -> Text { names.map(name => name.replace(";", ";;")).join("; ") }
 
 pub fn read_sheet(text: Str) -> Sheet fails Faulty {
   (by_commas, by_tabs) = (read_grid(text, ','), read_grid(text, '\t'))
@@ -81,10 +51,6 @@ fn fit(grid: Grid) -> (Int, Int) {
   top = grid.rows.first() else return (0, 0)
   known = top.cells.count(cell => heading_of(cell) is not none)
   (known, top.cells.count(cell => not cell.starts_with("\"")))
-}
-
-fn heading_of(cell: Str) -> Heading? {
-  Heading.all.first_where(heading => name_key(heading.title) == name_key(cell))
 }
 
 fn read_headings(top: Row, edit problems: List<Problem>) -> Columns {
@@ -222,17 +188,8 @@ fn index_names(
   places
 }
 
-// A semicolon that's doubled is part of a name.
 fn need_names(row: Row, columns: Columns) -> List<Text> {
-  var names: List<Text> = [""]
-  for at, part in (cell(row, columns, :needs) else "").split_text(";;").list() {
-    for cut, piece in part.split(';').list() {
-      if cut > 0 { names.push("") } else if at > 0 { names[names.size - 1].add(";") }
-      names[names.size - 1].add(piece)
-    }
-  }
-
-  names.filter(name => name_key(name) != "").map(name => Text(unicode.trim(name)))
+  read_needs(cell(row, columns, :needs) else "")
 }
 
 // Cells that have no heading may have come from a stray comma, so their column is listed too.

@@ -1,4 +1,5 @@
 import csv
+import ./draft_csv { draft_csv }
 import ./generated { FeatureCount, any_draft }
 
 fn problems(text: Str) -> List<Text> {
