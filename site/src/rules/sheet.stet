@@ -27,6 +27,23 @@ pub data Faulty { problems: List<Problem> }
 
 type Columns = Map<Heading, Int>
 
+// What one row says. A field is none if the sheet has no such column, and a name or an answer also
+// if its cell is blank.
+data Line {
+  row: Int,
+  group: Text?,
+  is_essential: Bool?,
+  feature: Text?,
+  was: Text?,
+  clause: Text?,
+  note: Text?,
+  needs: List<Text>?,
+}
+
+// The lines of one group, which needn't be next to each other in the sheet.
+data Section { name: Text, lines: List<Line> }
+
+// The problems are listed by row, and those of one row in the order that they're looked for here.
 pub fn read_sheet(text: Str) -> Sheet fails Faulty {
   (by_commas, by_tabs) = (read_grid(text, ','), read_grid(text, '\t'))
   grid = if fit(by_tabs) > fit(by_commas) { by_tabs } else { by_commas }
@@ -35,161 +52,199 @@ pub fn read_sheet(text: Str) -> Sheet fails Faulty {
 
   var problems = List<Problem>()
   columns = read_headings(top, edit problems)
-  rows = grid.rows.filter(
-    row => row.number != top.number and columns.any((it, _) => is_filled(row, columns, it))
-  )
-  (groups, places) = read_groups(rows, columns, edit problems)
-  features = read_features(rows, columns, places, edit problems)
+  lines = grid.rows
+    .filter(row => row.number != top.number and not is_blank(row, columns))
+    .map(row => read_line(row, columns, edit problems))
+
+  // Where a heading is missing, that's reported once, and not again for each row.
+  sections = if columns.has(:group) { gather_sections(lines, edit problems) } else { [] }
+  groups = sections.map(section => read_group(section, edit problems))
+  features = if columns.has(:feature) { read_features(lines, sections, edit problems) } else { [] }
   if not problems.is_empty() { fail Faulty { problems: problems.sorted_by(it => it.row) } }
   Sheet { groups, features, ignored: ignored_columns(top, grid.rows) }
 }
 
-// The right separator is the one that finds the headings, whatever the cells below are full of. A
-// heading that still begins with a quote doesn't count for it, or a sheet whose quoting is broken
-// between commas would pass for one long cell between tabs.
-fn fit(grid: Grid) -> (Int, Int) {
-  top = grid.rows.first() else return (0, 0)
-  known = top.cells.count(cell => heading_of(cell) is not none)
-  (known, top.cells.count(cell => not cell.starts_with("\"")))
+// How well a separator splits the first row. The right one finds the most headings, whatever the
+// cells below are full of, and failing that, the most cells that were read cleanly.
+data Fit is Ordered { headings: Int, clean_cells: Int }
+
+fn fit(grid: Grid) -> Fit {
+  top = grid.rows.first() else return Fit { headings: 0, clean_cells: 0 }
+  Fit {
+    headings: top.cells.count(cell => heading_of(cell) is not none),
+    clean_cells: top.cells.count(cell => is_clean(cell)),
+  }
 }
+
+// A row whose quoting is broken between commas comes out, between tabs, as one long cell that still
+// begins with its quote. If that counted, the broken quoting wouldn't be reported.
+fn is_clean(cell: Str) -> Bool { not cell.starts_with("\"") }
 
 fn read_headings(top: Row, edit problems: List<Problem>) -> Columns {
   var columns: Columns = Map()
   for heading in Heading.all {
     count = top.cells.count(cell => heading_of(cell) == heading)
     if count > 1 {
-      report(edit problems, top, "The heading “{heading.title}” is repeated.")
+      report(edit problems, top.number, "The heading “{heading.title}” is repeated.")
     }
 
     if top.cells.find_where(cell => heading_of(cell) == heading) is some(column) {
       columns[heading] = column
     } else if heading is :group | :feature {
-      report(edit problems, top, "The heading “{heading.title}” is missing.")
+      report(edit problems, top.number, "The heading “{heading.title}” is missing.")
     }
   }
 
   columns
 }
 
-// Returns the groups, and for each row that's in one, its group's place among them.
-fn read_groups(
-  rows: [Row],
-  columns: Columns,
-  edit problems: List<Problem>,
-) -> (List<SheetGroup>, Map<Int, Int>) {
-  var groups = List<SheetGroup>(), places = Map<Int, Int>()
-  var by_name = Map<Text, Int>(), sizes = Map<Int, Int>(), current: Int? = none
-  for row in rows {
-    if name_in(row, columns, :group) is some(name) {
-      current = by_name.get_or_insert(name_key(name), groups.size)
-      if current == groups.size { groups.push(SheetGroup { name }) }
-    }
-
-    is_essential = read_essential(row, columns, edit problems)
-    place = current else {
-      if columns.has(:group) { report(edit problems, row, "It has no group.") }
-      continue
-    }
-
-    places[row.number] = place
-    edit group = groups[place]
-    if group.is_essential is none { group.is_essential = is_essential }
-    if is_essential is not none and is_essential != group.is_essential {
-      report(
-        edit problems,
-        row,
-        "It disagrees with an earlier row on whether “{group.name}” is essential.",
-      )
-    }
-
-    if name_in(row, columns, :feature) is none { continue }
-    sizes.get_or_insert(place, 0) += 1
-    if sizes[place] == max_group_size + 1 {
-      report(
-        edit problems,
-        row,
-        "It’s the {sizes[place]}th feature of “{group.name}”, and a group holds at most {max_group_size}.",
-      )
-    }
+fn read_line(row: Row, columns: Columns, edit problems: List<Problem>) -> Line {
+  Line {
+    row: row.number,
+    group: name_in(row, columns, :group),
+    is_essential: read_essential(row, columns, edit problems),
+    feature: name_in(row, columns, :feature),
+    was: name_in(row, columns, :was),
+    clause: cell(row, columns, :clause),
+    note: cell(row, columns, :note),
+    needs: cell(row, columns, :needs).map(needs => read_needs(needs)),
   }
-
-  (groups, places)
 }
 
 fn read_essential(row: Row, columns: Columns, edit problems: List<Problem>) -> Bool? {
   said = try name_in(row, columns, :essential)
   if name_key(said) is "yes" | "no" { return name_key(said) == "yes" }
-  report(edit problems, row, "Essential group has to be yes or no, and not “{said}”.")
+  report(edit problems, row.number, "Essential group has to be yes or no, and not “{said}”.")
   none
 }
 
-fn read_features(
-  rows: [Row],
-  columns: Columns,
-  groups: Map<Int, Int>,
-  edit problems: List<Problem>,
-) -> List<SheetFeature> {
-  // Without the heading, every need would be reported as well.
-  if not columns.has(:feature) { return [] }
-  for row in rows {
-    if name_in(row, columns, :feature) is none and not need_names(row, columns).is_empty() {
-      report(edit problems, row, "It has needs, but no feature.")
+// A line that names no group is in that of the line above.
+fn gather_sections(lines: [Line], edit problems: List<Problem>) -> List<Section> {
+  var sections = List<Section>(), place_by_name = Map<Text, Int>(), current: Int? = none
+  for line in lines {
+    if line.group is some(name) {
+      current = place_by_name.get_or_insert(name_key(name), sections.size)
+      if current == sections.size { sections.push(Section { name, lines: [] }) }
+    }
+
+    if current is some(place) {
+      sections[place].lines.push(line)
+    } else {
+      report(edit problems, line.row, "It has no group.")
     }
   }
 
-  named = rows.filter(row => name_in(row, columns, :feature) is not none)
-  places = index_names(named, columns, :feature, edit problems)
-  _ = index_names(named, columns, :was, edit problems)
-  var features = List<SheetFeature>()
-  for row in named {
-    var needs = List<Int>()
-    for need in need_names(row, columns) {
-      if places.get(name_key(need)) is some(place) {
-        needs.push(place)
-      } else {
-        report(edit problems, row, "It needs “{need}”, which isn’t a feature in the sheet.")
-      }
-    }
+  sections
+}
 
+fn read_group(section: Section, edit problems: List<Problem>) -> SheetGroup {
+  is_essential = settle_essential(section, edit problems)
+  check_size(section, edit problems)
+  SheetGroup { name: section.name, is_essential }
+}
+
+// The first answer stands, and any other has to agree with it.
+fn settle_essential(section: Section, edit problems: List<Problem>) -> Bool? {
+  first = try section.lines.filter_map(line => line.is_essential).first()
+  for line in section.lines {
+    if line.is_essential is some(answer) and answer != first {
+      report(
+        edit problems,
+        line.row,
+        "It disagrees with an earlier row on whether “{section.name}” is essential.",
+      )
+    }
+  }
+
+  first
+}
+
+fn check_size(section: Section, edit problems: List<Problem>) {
+  rows = section.lines.filter(line => line.feature is not none).map(line => line.row)
+  one_too_many = rows.get(max_group_size) else return
+  report(
+    edit problems,
+    one_too_many,
+    "It’s the {max_group_size + 1}th feature of “{section.name}”, and a group holds at most {max_group_size}.",
+  )
+}
+
+fn read_features(
+  lines: [Line],
+  sections: [Section],
+  edit problems: List<Problem>,
+) -> List<SheetFeature> {
+  for line in lines {
+    if line.feature is none and line.needs is some([_, ..]) {
+      report(edit problems, line.row, "It has needs, but no feature.")
+    }
+  }
+
+  named = lines.filter(line => line.feature is not none)
+  check_repeats(named, :feature, line => line.feature, edit problems)
+  check_repeats(named, :was, line => line.was, edit problems)
+
+  var feature_by_name = Map<Text, Int>(), group_by_row = Map<Int, Int>()
+  for place, name in named.filter_map(line => line.feature) {
+    feature_by_name[name_key(name)] = place
+  }
+
+  for place, section in sections {
+    for line in section.lines { group_by_row[line.row] = place }
+  }
+
+  var features = List<SheetFeature>()
+  for line in named {
+    needs = find_needs(line, feature_by_name, edit problems)
     features.push(SheetFeature {
-      name: name_in(row, columns, :feature) else panic("these rows have one"),
-      was: name_in(row, columns, :was),
-      group: groups.get(row.number) else continue,  // That has been reported.
-      clause: cell(row, columns, :clause),
-      note: cell(row, columns, :note),
-      needs: if columns.has(:needs) { needs } else { none },
+      name: line.feature else panic("these lines have one"),
+      was: line.was,
+      group: group_by_row.get(line.row) else continue,  // That has been reported.
+      clause: line.clause,
+      note: line.note,
+      needs,
     })
   }
 
   features
 }
 
-// Returns the place of each name in a column, by its key, and reports those that are repeated.
-fn index_names(
-  rows: [Row],
-  columns: Columns,
+fn check_repeats(
+  lines: [Line],
   heading: Heading,
+  name_of: fn(Line) -> Text?,
   edit problems: List<Problem>,
-) -> Map<Text, Int> {
-  var places = Map<Text, Int>()
-  for place, row in rows {
-    name = name_in(row, columns, heading) else continue
-    first = rows[places.get_or_insert(name_key(name), place)]
-    if first.number != row.number {
-      spelled = name_in(first, columns, heading) else panic("that row was indexed by it")
+) {
+  var firsts = Map<Text, (Int, Text)>()
+  for line in lines {
+    name = name_of(line) else continue
+    (row, spelled) = firsts.get_or_insert(name_key(name), (line.row, name))
+    if row != line.row {
       report(
         edit problems,
-        row,
-        "It repeats “{spelled}” under {heading.title}, from row {first.number}.",
+        line.row,
+        "It repeats “{spelled}” under {heading.title}, from row {row}.",
       )
+    }
+  }
+}
+
+// Returns the places of the features that a line needs, or none if the sheet has no Needs.
+fn find_needs(
+  line: Line,
+  feature_by_name: Map<Text, Int>,
+  edit problems: List<Problem>,
+) -> List<Int>? {
+  var places = List<Int>()
+  for need in try line.needs {
+    if feature_by_name.get(name_key(need)) is some(place) {
+      places.push(place)
+    } else {
+      report(edit problems, line.row, "It needs “{need}”, which isn’t a feature in the sheet.")
     }
   }
 
   places
-}
-
-fn need_names(row: Row, columns: Columns) -> List<Text> {
-  read_needs(cell(row, columns, :needs) else "")
 }
 
 // Cells that have no heading may have come from a stray comma, so their column is listed too.
@@ -218,10 +273,11 @@ fn name_in(row: Row, columns: Columns, heading: Heading) -> Text? {
   if name_key(name) == "" { none } else { name }
 }
 
-fn is_filled(row: Row, columns: Columns, heading: Heading) -> Bool {
-  name_in(row, columns, heading) is not none
+// What's in the ignored columns doesn't count.
+fn is_blank(row: Row, columns: Columns) -> Bool {
+  columns.all((heading, _) => name_in(row, columns, heading) is none)
 }
 
-fn report(edit problems: List<Problem>, row: Row, sentence: Text) {
-  problems.push(Problem { row: row.number, sentence })
+fn report(edit problems: List<Problem>, row: Int, sentence: Text) {
+  problems.push(Problem { row, sentence })
 }

@@ -91,6 +91,20 @@ test "each other fault is found, at the row that a spreadsheet would show" {
     == ["1: The heading “Group” is missing.", "3: It repeats “A” under Feature, from row 2."]
 }
 
+test "one row's problems come in a fixed order" {
+  twelve = List.filled_by(12, number => "G,F{number},W{number},,yes\n").join("")
+  expect problems("Group,Feature,Was,Needs,Essential group\n,,,F0,maybe\n{twelve}G,f0,w1,X,no") == [
+    "2: Essential group has to be yes or no, and not “maybe”.",
+    "2: It has no group.",
+    "2: It has needs, but no feature.",
+    "15: It disagrees with an earlier row on whether “G” is essential.",
+    "15: It’s the 13th feature of “G”, and a group holds at most 12.",
+    "15: It repeats “F0” under Feature, from row 3.",
+    "15: It repeats “W1” under Was, from row 4.",
+    "15: It needs “X”, which isn’t a feature in the sheet.",
+  ]
+}
+
 test "a group's 13th feature is refused, wherever its rows are" {
   twelve = "Group,Feature\n" + List.filled_by(12, number => "G,F{number}\n").join("")
   full = "It’s the 13th feature of “G”, and a group holds at most 12."
