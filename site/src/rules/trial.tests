@@ -13,19 +13,19 @@ test "two products keep what they could do without, and extras needn't be shared
   document =
     ticking(small_profile([]), ["json", "cbor", "http", "coap", "alarms"], ["json", "http"])
   expect try_products(document)
-    == :drawn(pair_of(["json", "cbor", "http", "coap", "alarms"], ["json", "http"]), [])
+    == :can_talk(pair_of(["json", "cbor", "http", "coap", "alarms"], ["json", "http"]))
 }
 
 test "the unshared groups are in the table's order, whatever was ticked first" {
   document = ticking(small_profile([]), ["http", "json"], ["coap", "cbor"])
   expect try_products(document)
-    == :drawn(pair_of(["json", "http"], ["cbor", "coap"]), ["encoding", "transport"])
+    == :cannot_talk(pair_of(["json", "http"], ["cbor", "coap"]), ["encoding", "transport"])
 }
 
 test "a tick on a feature that has gone is neither drawn nor shared" {
   document = ticking(small_profile([]), ["telex", "cbor", "http"], ["telex", "cbor", "coap"])
   expect try_products(document)
-    == :drawn(pair_of(["cbor", "http"], ["cbor", "coap"]), ["transport"])
+    == :cannot_talk(pair_of(["cbor", "http"], ["cbor", "coap"]), ["transport"])
 }
 
 test "two that can't talk aren't drawn unless both conform" {
@@ -60,5 +60,12 @@ test "two products can't talk in an essential group that has no features" {
   var draft = small_draft()
   draft.put_group("security", Group { name: "Security" })
   expect try_products(ticking(Profile(Standard(draft)), ["json", "http"], ["json", "http"]))
-    == :unsettled([:sender, :receiver])
+    == :unbuildable(:sender)
+}
+
+test "a role that no ticks would settle is named, unless the two fit anyway" {
+  profile = small_profile([(:receiver, :forbidden, "json"), (:receiver, :forbidden, "cbor")])
+  expect try_products(ticking(profile, [], [])) == :unbuildable(:receiver)
+  expect try_products(ticking(profile, ["json", "http"], ["json", "http"]))
+    == :only_fitting(pair_of(["json", "http"], ["json", "http"]), [:receiver])
 }

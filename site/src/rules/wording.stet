@@ -28,12 +28,16 @@ pub fn conformance_clause(draft: Draft) -> Text {
   "{rule} It has at least one feature from each essential group: {listing(essential)}."
 }
 
+pub fn none_can_conform(role: Role) -> Text {
+  "No {role.name} can conform to this profile as it stands."
+}
+
 pub fn assurance(draft: Draft, verdict: Verdict) -> Text {
   match verdict {
     :sound(_) if draft.essential_groups().is_empty() =>
       "No group is essential yet, so nothing has been checked."
     :sound(_) => "Every conforming sender can talk to every conforming receiver."
-    :unbuildable(role) => "No {role.name} can conform to this profile as it stands."
+    :unbuildable(role) => none_can_conform(role)
     :leaky(gaps) => {
       groups = listing(gaps.map(gap => draft.groups[gap.group].name), conjunction: "or")
       "Two conforming products could still fail to talk, with nothing in common in {groups}."

@@ -2,9 +2,8 @@
 import icons { Icon }
 import ../rules/draft { GroupId }
 import ../rules/profile { Role }
-import ../rules/search { fullest_conforming }
 import ../rules/trial { try_products }
-import ../rules/wording { listing }
+import ../rules/wording { listing, none_can_conform }
 import ../workspace
 import ./plugs { Plugs }
 
@@ -14,22 +13,23 @@ pub view TrialPanel() {
 
   <section class="trial worktop dark screen-only" aria-label="These two products">
     <h3>"These two products"</h3>
-    <p role="status" class.good={@trial is :drawn(_, [])}>
+    <p role="status" class.good={@trial is :can_talk(_)}>
       match @trial {
         :nothing_to_check => "There’s nothing to check yet. Add an essential group under Draft standard."
-        :unsettled(roles) => "{next_step(roles)}"
-        :only_fitting(_, roles) => {
+        :unbuildable(role) => "{none_can_conform(role)} See why under Profile."
+        :unsettled(at_fault) => "{next_step(at_fault)}"
+        :only_fitting(_, at_fault) => {
           <Icon name={icons.triangle_alert}/>
-          "These two share a feature in every essential group, but {at_fault(roles)}."
+          "These two share a feature in every essential group, but {blame(at_fault)}."
         }
-        :drawn(_, []) => { <Icon name={icons.plug_zap}/> "These two can talk." }
-        :drawn(_, unshared) => {
+        :can_talk(_) => { <Icon name={icons.plug_zap}/> "These two can talk." }
+        :cannot_talk(_, unshared) => {
           <Icon name={icons.unplug}/>
           "These two can’t talk: they have nothing in common in {any_of(unshared)}."
         }
       }
     </p>
-    if @trial is :drawn(pair, _) | :only_fitting(pair, _) {
+    if @trial.drawn() is some(pair) {
       <Plugs draft={workspace.draft} pair={pair}/>
     }
   </section>
@@ -39,20 +39,14 @@ fn any_of(groups: [GroupId]) -> Text {
   listing(groups.map(group => workspace.draft.groups[group].name), conjunction: "or")
 }
 
-fn at_fault(unsettled: [Role]) -> Text {
-  if unsettled is [role] { "the {role.name} doesn’t conform" } else { "neither conforms" }
+fn blame(at_fault: [Role]) -> Text {
+  if at_fault is [role] { "the {role.name} doesn’t conform" } else { "neither conforms" }
 }
 
-fn next_step(unsettled: [Role]) -> Text {
-  for role in unsettled {
-    if fullest_conforming(workspace.profile, role) is none {
-      return "No {role.name} can conform to this profile as it stands. See why under Profile."
-    }
-  }
-
-  unticked = unsettled.filter(role => workspace.document.ticked(role).is_empty())
+fn next_step(at_fault: [Role]) -> Text {
+  unticked = at_fault.filter(role => workspace.document.ticked(role).is_empty())
   if unticked.is_empty() {
-    "Settle {whose(unsettled)} checklist above. The plugs will appear once both products conform."
+    "Settle {whose(at_fault)} checklist above. The plugs will appear once both products conform."
   } else {
     "Tick {whose(unticked)} features above, to see whether the two can talk."
   }
