@@ -34,10 +34,17 @@ pub fn requirements(profile: Profile) -> List<Requirement> {
     every row in result { row.clause == profile.standard.draft.features[row.id].clause }
   }
 
-  profile.standard.draft.in_order().map(id => requirement(profile, id))
+  ids = profile.standard.draft.in_order()
+  rows = ids.map(id => requirement(profile, id))
+
+  // The draft lists each id once, and the rows follow it.
+  prove rows.map(row => row.id) == ids
+  rows
 }
 
 fn requirement(profile: Profile, id: FeatureId) -> Requirement {
+  claim result.id == id
+
   draft = profile.standard.draft
   feature = draft.features[id]
   Requirement {

@@ -20,6 +20,8 @@ pub type Trial =
 
 // Returns the two products, if they're to be drawn as plugs.
 pub fn Trial.drawn(self) -> read Pair? {
+  claim (result is none) == (self is :nothing_to_check | :unsettled(_) | :unbuildable(_))
+
   if self is :can_talk(pair) | :cannot_talk(pair, _) | :only_fitting(pair, _) { pair } else { none }
 }
 
@@ -47,7 +49,6 @@ spec fn is_unshared(document: Document, group: GroupId) -> Bool {
 pub fn try_products(document: Document) -> Trial {
   spec groups = document.profile.standard.draft.groups
   claim (result is :nothing_to_check) == every _, group in groups { not group.is_essential }
-  claim (result.drawn() is none) == (result is :nothing_to_check | :unsettled(_) | :unbuildable(_))
   claim if result.drawn() is some(pair) {
     every id: FeatureId {
       pair.sender.has(id) == is_ticked(document, :sender, id)
