@@ -1,8 +1,34 @@
 import test_tabs { css, open_tab, role }
-import ./helpers { open_document }
+import ./helpers { import_cells, open_document }
 import ./samples { Starter }
 
 with test_tabs
+
+test "the example in README.md runs as it's shown" {
+  tab = open_tab("/")
+  tab.click("New")
+  tab.click("Blank draft")
+  import_cells(tab, """
+    Group,Feature,Needs,Essential group
+    Transport,HTTPS,TLS,yes
+    Transport,MQTT,,yes
+    Security,TLS,,no
+    """)
+  tab.click(role(:tab, "Profile"))
+  expect tab.texts(css(".bench h2")) == ["These two conform, and can’t talk"]
+  expect tab.texts(css(".finding"))
+    == ["In Transport, the sender has only MQTT and the receiver has only HTTPS."]
+
+  for whom in ["senders", "receivers"] { tab.click("HTTPS: required for {whom}") }
+  expect tab.texts(css(".bench h2")) == ["Any two conforming products can talk"]
+
+  tab.click(role(:tab, "Requirements"))
+  expect tab.texts(css("tbody tr:has(strong) td")).chunks(6).map(row => row.join(" | ")) == [
+    "§1.1 | HTTPS | Transport | MUST | MUST | TLS",
+    "§1.2 | MQTT | Transport | MAY | MAY | ",
+    "§2.1 | TLS | Security | MUST Needed by HTTPS | MUST Needed by HTTPS | ",
+  ]
+}
 
 test "every screen fits a phone, and the count of gaps stays in sight" {
   tab = open_tab("/")
