@@ -38,8 +38,20 @@ pub fn requirements(profile: Profile) -> List<Requirement> {
   rows = ids.map(id => requirement(profile, id))
 
   // The draft lists each id once, and the rows follow it.
-  prove rows.map(row => row.id) == ids
+  prove every id, _ in profile.standard.draft.features {
+    rows.count(row => row.id == id) == ids.count_of(id)
+  } by {
+    rows_follow_their_ids(rows, ids, id)
+  }
+
   rows
+}
+
+proof fn rows_follow_their_ids(rows: [Requirement], ids: [FeatureId], id: FeatureId) {
+  require rows.size == ids.size and every at in 0..rows.size { rows[at].id == ids[at] }
+  claim rows.count(row => row.id == id) == ids.count_of(id)
+
+  if rows.size > 0 { rows_follow_their_ids(rows[1..], ids[1..], id) }
 }
 
 fn requirement(profile: Profile, id: FeatureId) -> Requirement {
